@@ -1,0 +1,17 @@
+# Notes
+
+## Open questions
+None of these blocks anything. Each says what the program does today.
+- **Should the deck be kept in a file?** The spec says how it's stored, and not where. It's invented
+  and punched in memory on each run, the same every time, and no file is read or written.
+- **Can a moth have two seasons, or two food plants?** Here it has exactly one trait of each feature.
+  Asking for two of one feature is allowed, and then every card that falls is a false drop.
+
+## Rules that must always hold
+1. A species that has all the traits I asked for always falls out.
+2. Once the false drops are set aside, I'm left with just what a plain check of every species finds.
+3. A card falls exactly when it's notched at every needle, so no false drop is hidden or made up.
+4. A false drop's explanation accounts for every needle, and only with traits that the moth really
+   has and that really notch that hole.
+5. However long a pile is, its count is exact, and I can get to every card in it, once.
+6. The same question always gets the same answer, so an exhibit's labels stay true.
