@@ -1,0 +1,3 @@
+# Needles Through Moth Cards
+
+A command that identifies moths by pushing simulated needles through a million edge-notched cards.

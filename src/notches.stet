@@ -1,0 +1,40 @@
+// The code: which holes on a card's edge each trait notches.
+import random
+import ./traits { Trait }
+
+// A moth's eight traits notch about 40% of the holes. That's enough overlap for most searches to
+// have false drops, and little enough that they seldom outnumber the true matches.
+pub const hole_count = 64
+pub const notches_per_trait = 4
+
+pub type Hole = Int where 0 <= it < hole_count
+
+// A set of holes, in which hole h is bit h.
+pub type Holes = u64
+
+// Changing the seed, or the order of the traits, changes every card.
+const code_seed = 1947
+const code: List<Holes> = draw_code()
+
+fn draw_code() -> List<Holes> {
+  var rng = random.new(code_seed)
+  Trait.all.map(_ => {
+    var holes: Holes = 0
+    while holes.count_ones() < notches_per_trait { holes |= u64(1) << rng.below(hole_count) }
+    holes
+  })
+}
+
+pub fn of_trait(trait: Trait) -> Holes { code[Int(trait)] }
+
+pub fn has(holes: Holes, hole: Hole) -> Bool { (holes >> hole) & 1 == 1 }
+
+// Returns the holes in rising order.
+pub fn list(holes: Holes) -> List<Hole> {
+  var found = List<Hole>()
+  for hole in 0..hole_count {
+    if has(holes, hole) { found.push(hole) }
+  }
+
+  found
+}
