@@ -1,20 +1,26 @@
+// moths card NUMBER
 // moths traits
 import cli
 import io
 import ./report
+import ./species
 
 // Identifies moths by pushing needles through a million edge-notched cards.
 data Options { command: Command }
 
 type Command =
-  | traits  // list the traits, and the holes that each one notches
+  | card(number: CardNumber)  // draw one card, and the notches of each of its traits
+  | traits                    // list the traits, and the holes that each one notches
+
+type CardNumber = Int where 1 <= it <= species.count
 
 Options is cli.Cli { command as "COMMAND" }
 
 fn run(command: Command) {
-  match command {
-    :traits => io.with_stdout(print => print(report.code_book()))
-  }
+  io.with_stdout(print => match command {
+    :card(number) => print(report.card(number - 1, species.invent(number - 1)))
+    :traits => print(report.code_book())
+  })
 }
 
 fn main() -> u8 {

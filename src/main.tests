@@ -15,3 +15,35 @@ test "a run needs a command" with scenarios {
     expect run_command("--help").stdout.contains("usage")
   })
 }
+
+test "card draws each trait's notches, and all of them together" with scenarios {
+  expected = """
+    #1 Nyctophora altifascia
+
+    hole        1       9       17      25      33      41      49      57
+    checkered   .......V.......V...........................V..V.................
+    blue        ......V..V...................V............V.....................
+    tiny        .....V..........V.........................V..........V..........
+    clubbed     .............................V..............VV......V...........
+    winter      ......V.....V.........V.............................V...........
+    dusk        .V......................V....................V.V................
+    farmland    .....V.......V.............V...........V........................
+    dock        V.................V.......V.............................V.......
+    the card    VVoooVVVoVooVVoVVoVoooVoVoVVoVoooooooooVooVVVVVVooooVVooVooooooo
+
+    V is a notch, which lets go of a needle. o is an uncut hole, which hangs on to it.
+    """
+
+  with_tool(() => {
+    expect run_command("card 1") == CommandResult { stdout: "{expected}\n" }
+  })
+}
+
+test "cards are numbered from one to a million" with scenarios {
+  refusal = "moths: NUMBER must be 1 to 1000000 (see --help)\n"
+  with_tool(() => {
+    expect run_command("card 1000000").stdout.starts_with("#1000000 Acrobia acuticauda\n")
+    expect run_command("card 0") == CommandResult { exit_code: 2, stderr: refusal }
+    expect run_command("card 1000001") == CommandResult { exit_code: 2, stderr: refusal }
+  })
+}

@@ -27,6 +27,14 @@ fn draw_code() -> List<Holes> {
 
 pub fn of_trait(trait: Trait) -> Holes { code[Int(trait)] }
 
+// Returns every hole that any of the traits notches. For a moth's traits that's its card, and for
+// the observed traits it's where the needles go.
+pub fn superimpose(traits: [Trait]) -> Holes {
+  var holes: Holes = 0
+  for trait in traits { holes |= of_trait(trait) }
+  holes
+}
+
 pub fn has(holes: Holes, hole: Hole) -> Bool { (holes >> hole) & 1 == 1 }
 
 // Returns the holes in rising order.
