@@ -1,31 +1,65 @@
+// moths find TRAIT...
 // moths card NUMBER
 // moths traits
 import cli
 import io
+import ./collection { Collection }
 import ./report
 import ./species
+import ./traits { Trait }
 
 // Identifies moths by pushing needles through a million edge-notched cards.
 data Options { command: Command }
 
 type Command =
+  | find(traits: Words)  // list the cards that fall for these traits, and explain the wrong ones
   | card(number: CardNumber)  // draw one card, and the notches of each of its traits
-  | traits                    // list the traits, and the holes that each one notches
+  | traits  // list the traits, and the holes that each one notches
 
+type Words = List<Text> where it.size > 0
 type CardNumber = Int where 1 <= it <= species.count
 
 Options is cli.Cli { command as "COMMAND" }
 
+type UnknownTrait { word: Text }
+
+// A trait that's named twice counts once.
+fn parse_traits(words: [Text]) -> List<Trait> {
+  var wanted = List<Trait>()
+  for word in words {
+    trait = Trait.from_name(word.lower_ascii()) else fail UnknownTrait { word }
+    wanted.push_unique(trait)
+  }
+
+  wanted
+}
+
+fn find(words: [Text]) {
+  wanted = parse_traits(words)
+  collection = Collection(species.invent_first(species.count))
+  piles = collection.identify(wanted)
+  io.with_stdout(print => report.search(collection.moths, wanted, piles, print))
+}
+
 fn run(command: Command) {
-  io.with_stdout(print => match command {
-    :card(number) => print(report.card(number - 1, species.invent(number - 1)))
-    :traits => print(report.code_book())
-  })
+  match command {
+    :find(words) => find(words)
+    :card(number) => {
+      io.with_stdout(print => print(report.card(number - 1, species.invent(number - 1))))
+    }
+    :traits => io.with_stdout(print => print(report.code_book()))
+  }
 }
 
 fn main() -> u8 {
   options = cli.read<Options>("moths") catch e { return cli.report(e) }
-  run(options.command) catch e { return io.report(3, "moths: the output is incomplete: {e}") }
+  run(options.command) catch e {
+    return match e {
+      UnknownTrait(unknown) =>
+        io.report(2, "moths: {unknown.word} isn't a trait (see moths traits)")
+      io.Error(reason) => io.report(3, "moths: the output is incomplete: {reason}")
+    }
+  }
 
   0
 }

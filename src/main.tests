@@ -47,3 +47,15 @@ test "cards are numbered from one to a million" with scenarios {
     expect run_command("card 1000001") == CommandResult { exit_code: 2, stderr: refusal }
   })
 }
+
+test "traits may be in any case, and one that's repeated counts once" {
+  expect parse_traits(["Oak", "summer", "oak"]) == [:oak, :summer]
+}
+
+test "find refuses a word that isn't a trait, and needs at least one" with scenarios {
+  refusal = "moths: purple isn't a trait (see moths traits)\n"
+  with_tool(() => {
+    expect run_command("find oak purple") == CommandResult { exit_code: 2, stderr: refusal }
+    expect run_command("find").exit_code == 2
+  })
+}

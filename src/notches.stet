@@ -2,8 +2,8 @@
 import random
 import ./traits { Trait }
 
-// A moth's eight traits notch about 40% of the holes. That's enough overlap for most searches to
-// have false drops, and little enough that they seldom outnumber the true matches.
+// A moth's eight traits notch about 40% of the holes, so a typical search has about as many false
+// drops as true matches. A real deck would want fewer, but they're what the exhibit is about.
 pub const hole_count = 64
 pub const notches_per_trait = 4
 

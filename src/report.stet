@@ -1,8 +1,10 @@
 // All the text that a user sees. Holes and cards are numbered from 1 here, and from 0 inside.
+import ./collection { Piles }
+import ./explanation
 import ./names
 import ./notches { Hole, Holes }
 import ./species { Moth }
-import ./traits { Feature }
+import ./traits { Feature, Trait }
 
 const label_width = 12
 
@@ -30,6 +32,67 @@ pub fn card(index: species.Index, moth: Moth) -> Text {
   text.add(edge("the card", moth.notches(), 'V', 'o'))
   text.add("\nV is a notch, which lets go of a needle. o is an uncut hole, which hangs on to it.\n")
   text
+}
+
+// Passes the result of a search to `print` a card at a time, since a pile can be long.
+pub fn search<E>(moths: [Moth], wanted: [Trait], piles: Piles, print: fn([u8]) fails E) {
+  print(summary(moths.size, wanted, piles))
+
+  print("\nTRUE MATCHES: {piles.matches.size.with_commas()}\n")
+  for index in piles.matches { print(description(index, moths[index])) }
+
+  print("\nFALSE DROPS: {piles.false_drops.size.with_commas()}\n")
+  for index in piles.false_drops { print(false_drop(index, moths[index], wanted)) }
+}
+
+// Draws the needles, and counts what fell.
+fn summary(deck_size: Size, wanted: [Trait], piles: Piles) -> Text {
+  needles = notches.superimpose(wanted)
+  var text = ruler()
+  for trait in wanted {
+    text.add(edge(trait.name, notches.of_trait(trait), '|', '.'))
+  }
+
+  text.add(edge("needles", needles, '|', '.'))
+
+  fallen_count = piles.matches.size + piles.false_drops.size
+  text.add("\n{needles.count_ones()} needles went through {deck_size.with_commas()} cards, ")
+  text.add("and {fallen_count.with_commas()} fell out.\n")
+  for feature in Feature.all {
+    if wanted.count(trait => trait.feature == feature) > 1 {
+      text.add("No moth has more than one {feature.title}, so none can be a true match.\n")
+    }
+  }
+
+  text
+}
+
+fn description(index: species.Index, moth: Moth) -> Text {
+  "\n{card_title(index)}\n  {trait_names(moth.traits, " ")}\n"
+}
+
+// Accounts for the needles of each wanted trait in turn.
+fn false_drop(index: species.Index, moth: Moth, wanted: [Trait]) -> Text {
+  var text = description(index, moth)
+  for trait in wanted {
+    if moth.has(trait) {
+      text.add("  {trait.name}: yes, which cut holes {hole_numbers(notches.of_trait(trait))}\n")
+      continue
+    }
+
+    actual = moth.traits.filter(own => own.feature == trait.feature)
+    text.add("  {trait.name}: NO, it has {trait_names(actual, " and ")} instead, but\n")
+    for cut in explanation.explain(moth, trait) {
+      hole = hole_number(cut.hole).pad_start(2)
+      text.add("    hole {hole} was cut by {trait_names(cut.traits, " and ")}\n")
+    }
+  }
+
+  text
+}
+
+fn trait_names(traits: [Trait], separator: Str) -> Text {
+  traits.map(trait => trait.name).join(separator)
 }
 
 fn card_title(index: species.Index) -> Text { "#{index + 1} {names.of_species(index)}" }

@@ -5,7 +5,7 @@ pub table Feature | title: Str {
   pattern         | "wing pattern"
   color           | "color"
   size            | "size"
-  antennae        | "antennae"
+  antennae        | "kind of antennae"
   season          | "season"
   flight          | "flight time"
   habitat         | "habitat"

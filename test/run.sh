@@ -21,5 +21,12 @@ expect_text() {
 expect_exit 0 traits
 expect_text out 'food plant'
 
+expect_exit 0 find banded summer oak
+expect_text out 'TRUE MATCHES: 882'
+expect_text out 'FALSE DROPS: 1,751'
+
+expect_exit 2 find purple
+expect_text err "purple isn't a trait"
+
 expect_exit 0 --help
 expect_text out usage

@@ -1,0 +1,50 @@
+import ./collection { Collection }
+
+// Summer notches holes 20, 25, 35 and 59, and so do the stray's other traits.
+const stray = Moth {
+  traits: [:clouded, :orange, :tiny, :threadlike, :autumn, :day, :orchard, :elm],
+}
+
+const summer_moth = Moth { traits: [:plain, :red, :tiny, :combed, :summer, :day, :moor, :oak] }
+const winter_moth = Moth { traits: [:plain, :red, :tiny, :combed, :winter, :day, :moor, :oak] }
+
+fn searched(moths: List<Moth>, wanted: [Trait]) -> Text {
+  var output = List<u8>()
+  search(moths, wanted, Collection(moths).identify(wanted), bytes => output.extend(bytes))
+  output.utf8_lossy()
+}
+
+test "a search draws the needles, lists both piles and explains each needle of a false drop" {
+  expected = """
+    hole        1       9       17      25      33      41      49      57
+    summer      ...................|....|.........|.......................|.....
+    tiny        .....|..........|.........................|..........|..........
+    needles     .....|..........|..|....|.........|.......|..........|....|.....
+
+    8 needles went through 3 cards, and 2 fell out.
+
+    TRUE MATCHES: 1
+
+    #3 {names.of_species(2)}
+      plain red tiny combed summer day moor oak
+
+    FALSE DROPS: 1
+
+    #1 Nyctophora altifascia
+      clouded orange tiny threadlike autumn day orchard elm
+      summer: NO, it has autumn instead, but
+        hole 20 was cut by autumn
+        hole 25 was cut by orange
+        hole 35 was cut by orange and orchard
+        hole 59 was cut by elm
+      tiny: yes, which cut holes 6 17 43 54
+    """
+
+  expect searched([stray, winter_moth, summer_moth], [:summer, :tiny]) == "{expected}\n"
+}
+
+test "a search that no moth could match says so" {
+  warning = "No moth has more than one season, so none can be a true match.\n"
+  expect searched([stray], [:summer, :autumn]).contains(warning)
+  expect not searched([stray], [:summer, :tiny]).contains("No moth")
+}
