@@ -1,9 +1,10 @@
-// moths find TRAIT...
+// moths find TRAIT... [--page N | --all] [--time]
 // moths card NUMBER
 // moths traits
 import cli
 import io
 import ./collection { Collection }
+import ./paging { PageNumber, View }
 import ./report
 import ./species
 import ./traits { Trait }
@@ -12,14 +13,22 @@ import ./traits { Trait }
 data Options { command: Command }
 
 type Command =
-  | find(traits: Words)  // list the cards that fall for these traits, and explain the wrong ones
+  // list the cards that fall for these traits, and explain the wrong ones
+  | find(traits: Words, Find)
   | card(number: CardNumber)  // draw one card, and the notches of each of its traits
-  | traits  // list the traits, and the holes that each one notches
+  | traits                    // list the traits, and the holes that each one notches
+
+data Find {
+  page: PageNumber?,  // show page N of each pile, at five cards a page
+  all: Bool,          // show every card that fell
+  time: Bool,         // say how long the search took, on standard error
+} where page is none or not all, "--page and --all can't be used together"
 
 type Words = List<Text> where it.size > 0
 type CardNumber = Int where 1 <= it <= species.count
 
 Options is cli.Cli { command as "COMMAND" }
+Find is cli.Cli { page as "--page N" }
 
 type UnknownTrait { word: Text }
 
@@ -34,16 +43,24 @@ fn parse_traits(words: [Text]) -> List<Trait> {
   wanted
 }
 
-fn find(words: [Text]) {
+fn Find.view(self) -> View {
+  if @all { :everything } else { :page(@page else 1) }
+}
+
+fn find(words: [Text], options: Find) {
   wanted = parse_traits(words)
   collection = Collection(species.invent_first(species.count))
+
+  start = Clock.monotonic()
   piles = collection.identify(wanted)
-  io.with_stdout(print => report.search(collection.moths, wanted, piles, print))
+  if options.time { Log.line("the search took {Clock.monotonic() - start}") }
+
+  io.with_stdout(print => report.search(collection.moths, wanted, piles, options.view(), print))
 }
 
 fn run(command: Command) {
   match command {
-    :find(words) => find(words)
+    :find(words, options) => find(words, options)
     :card(number) => {
       io.with_stdout(print => print(report.card(number - 1, species.invent(number - 1))))
     }

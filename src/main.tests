@@ -59,3 +59,11 @@ test "find refuses a word that isn't a trait, and needs at least one" with scena
     expect run_command("find").exit_code == 2
   })
 }
+
+test "find refuses page 0, and a page together with --all" with scenarios {
+  refusal = "moths: --page and --all can't be used together (see --help)\n"
+  with_tool(() => {
+    expect run_command("find oak --page 0").exit_code == 2
+    expect run_command("find oak --page 2 --all") == CommandResult { exit_code: 2, stderr: refusal }
+  })
+}

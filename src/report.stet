@@ -3,6 +3,7 @@ import ./collection { Piles }
 import ./explanation
 import ./names
 import ./notches { Hole, Holes }
+import ./paging { View }
 import ./species { Moth }
 import ./traits { Feature, Trait }
 
@@ -35,14 +36,42 @@ pub fn card(index: species.Index, moth: Moth) -> Text {
 }
 
 // Passes the result of a search to `print` a card at a time, since a pile can be long.
-pub fn search<E>(moths: [Moth], wanted: [Trait], piles: Piles, print: fn([u8]) fails E) {
+pub fn search<E>(
+  moths: [Moth],
+  wanted: [Trait],
+  piles: Piles,
+  view: View,
+  print: fn([u8]) fails E,
+) {
   print(summary(moths.size, wanted, piles))
 
-  print("\nTRUE MATCHES: {piles.matches.size.with_commas()}\n")
-  for index in piles.matches { print(description(index, moths[index])) }
+  print(heading("TRUE MATCHES", piles.matches.size, view))
+  for index in shown(piles.matches, view) { print(description(index, moths[index])) }
 
-  print("\nFALSE DROPS: {piles.false_drops.size.with_commas()}\n")
-  for index in piles.false_drops { print(false_drop(index, moths[index], wanted)) }
+  print(heading("FALSE DROPS", piles.false_drops.size, view))
+  for index in shown(piles.false_drops, view) { print(false_drop(index, moths[index], wanted)) }
+
+  last_page = paging.page_count(max(piles.matches.size, piles.false_drops.size))
+  if view is :page(number) and number < last_page {
+    print("\nPage {number} of {last_page}. For more, use --page {number + 1} or --all.\n")
+  }
+}
+
+fn shown(pile: [Size], view: View) -> [Size] {
+  (start, end) = view.span(pile.size)
+  pile[start..end]
+}
+
+fn heading(title: Str, pile_size: Size, view: View) -> Text {
+  (start, end) = view.span(pile_size)
+  var text = "\n{title}: {pile_size.with_commas()}"
+  if start == end and pile_size > 0 {
+    text.add(" (the last is on page {paging.page_count(pile_size)})")
+  } else if end - start < pile_size {
+    text.add(" (showing {(start + 1).with_commas()} to {end.with_commas()})")
+  }
+
+  "{text}\n"
 }
 
 // Draws the needles, and counts what fell.

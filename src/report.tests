@@ -8,9 +8,9 @@ const stray = Moth {
 const summer_moth = Moth { traits: [:plain, :red, :tiny, :combed, :summer, :day, :moor, :oak] }
 const winter_moth = Moth { traits: [:plain, :red, :tiny, :combed, :winter, :day, :moor, :oak] }
 
-fn searched(moths: List<Moth>, wanted: [Trait]) -> Text {
+fn searched(moths: List<Moth>, wanted: [Trait], view: View = :page(1)) -> Text {
   var output = List<u8>()
-  search(moths, wanted, Collection(moths).identify(wanted), bytes => output.extend(bytes))
+  search(moths, wanted, Collection(moths).identify(wanted), view, bytes => output.extend(bytes))
   output.utf8_lossy()
 }
 
@@ -47,4 +47,41 @@ test "a search that no moth could match says so" {
   warning = "No moth has more than one season, so none can be a true match.\n"
   expect searched([stray], [:summer, :autumn]).contains(warning)
   expect not searched([stray], [:summer, :tiny]).contains("No moth")
+}
+
+// Seven true matches, and then eleven false drops. Returns the lines that say what's shown.
+fn outline(view: View) -> List<Text> {
+  text = searched(List.filled(7, summer_moth) + List.filled(11, stray), [:summer], view)
+  text.lines().filter_map(line => {
+    if line.starts_with("#") { return "{line.cut(' ').0}" }
+    if line.contains("MATCHES") or line.contains("DROPS") or line.starts_with("Page") {
+      "{line}"
+    } else {
+      none
+    }
+  })
+}
+
+test "both piles are paged together, until the longer one runs out" {
+  expect outline(:page(2)) == [
+    "TRUE MATCHES: 7 (showing 6 to 7)",
+    "#6",
+    "#7",
+    "FALSE DROPS: 11 (showing 6 to 10)",
+    "#13",
+    "#14",
+    "#15",
+    "#16",
+    "#17",
+    "Page 2 of 3. For more, use --page 3 or --all.",
+  ]
+  expect outline(:page(3))
+    == ["TRUE MATCHES: 7 (the last is on page 2)", "FALSE DROPS: 11 (showing 11 to 11)", "#18"]
+  expect outline(:page(4))
+    == ["TRUE MATCHES: 7 (the last is on page 2)", "FALSE DROPS: 11 (the last is on page 3)"]
+}
+
+test "everything can be shown at once" {
+  cards = List.filled_by(18, index => "#{index + 1}")
+  expect outline(:everything) == ["TRUE MATCHES: 7"] + cards[..7] + ["FALSE DROPS: 11"] + cards[7..]
 }

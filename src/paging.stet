@@ -1,0 +1,18 @@
+// Which part of a long pile to show.
+
+pub const cards_per_page = 5
+
+pub type PageNumber = Int where it >= 1
+pub type View = page(PageNumber) | everything
+
+pub fn page_count(pile_size: Size) -> Size { pile_size.ceil_div(cards_per_page) }
+
+// Returns where the cards to show start and end in the pile. A page past the last one is empty,
+// since the two piles are paged together and one usually runs out first.
+pub fn View.span(self, pile_size: Size) -> (Size, Size) {
+  match self {
+    :everything => (0, pile_size)
+    :page(number) if number > page_count(pile_size) => (pile_size, pile_size)
+    :page(number) => ((number - 1) * cards_per_page, min(number * cards_per_page, pile_size))
+  }
+}
