@@ -7,31 +7,124 @@ const word_bits = 64
 
 // Bit b of by_hole[h][w] is set if card 64 * w + b is notched at hole h.
 pub type Deck { by_hole: List<List<u64>>, pub readonly size: Size }
+  claim @by_hole.size == hole_count
+  claim every words in @by_hole { words.size == @size.ceil_div(word_bits) }
+
+pub spec fn Deck.is_notched(self, card: Int, hole: Int) -> Bool {
+  0 <= hole < @by_hole.size and is_set(@by_hole[hole], card)
+}
+
+spec fn is_set(words: [u64], position: Int) -> Bool {
+  0 <= position < word_bits * words.size
+    and has_bit(words[position / word_bits], position % word_bits)
+}
+
+// A card falls when no needle is left in an uncut hole.
+pub spec fn Deck.falls(self, card: Int, needles: Holes) -> Bool {
+  every hole in 0..hole_count {
+    if has_bit(needles, hole) { @is_notched(card, hole) }
+  }
+}
+
+pub spec fn is_rising(cards: [Int]) -> Bool {
+  every i in 0..cards.size {
+    every j in i + 1..cards.size { cards[i] < cards[j] }
+  }
+}
 
 // Makes a deck of `size` cards, asking for the notches of each.
-pub fn Deck.punch(size: Size, notches_of: fn(Size) -> Holes) -> Deck {
+pub fn Deck.punch(size: Size, notches_of: pure fn(Size) -> Holes) -> Deck {
+  claim result.size == size
+  claim every card in 0..size {
+    every hole in 0..hole_count {
+      result.is_notched(card, hole) == has_bit(notches_of(card), hole)
+    }
+  }
+
   word_count = size.ceil_div(word_bits)
   var by_hole = List.filled_by(hole_count, _ => List.filled(word_count, u64(0)))
   for word in 0..word_count {
-    first = word * word_bits
-    var square = [u64(0); word_bits]
-    for bit in 0..min(word_bits, size - first) { square[bit] = notches_of(first + bit) }
-    transpose(edit square)
-    for hole in 0..hole_count { by_hole[hole][word] = square[hole] }
+    invariant every hole in 0..hole_count {
+      every done in 0..word { holds(by_hole[hole][done], hole, done, size, notches_of) }
+    }
+
+    store_words(edit by_hole, word, punch_word(word, size, notches_of))
   }
 
   Deck { by_hole, size }
 }
 
+// Returns each hole's word for one run of 64 cards, or fewer at the end of the deck.
+inline fn punch_word(
+  word: Size,
+  size: Size,
+  notches_of: pure fn(Size) -> Holes,
+) -> [u64; hole_count] {
+  require word * word_bits < size
+  claim every hole in 0..hole_count { holds(result[hole], hole, word, size, notches_of) }
+
+  first = word * word_bits
+  var square = [u64(0); word_bits]
+  for bit in 0..min(word_bits, size - first) {
+    invariant every done in 0..bit { square[done] == notches_of(first + done) }
+
+    square[bit] = notches_of(first + bit)
+  }
+
+  transpose(edit square)
+  square
+}
+
+inline fn store_words(edit by_hole: [List<u64>], word: Size, words: [u64; hole_count]) {
+  require by_hole.size == hole_count
+  claim every hole in 0..hole_count {
+    by_hole[hole] == (old by_hole)[hole].with_item_at(word, words[hole])
+  }
+
+  for hole in 0..hole_count { by_hole[hole][word] = words[hole] }
+}
+
+// Whether `bits` is the right word for this hole, at this place in its array.
+spec fn holds(
+  bits: u64,
+  hole: Int,
+  word: Int,
+  size: Size,
+  notches_of: pure fn(Size) -> Holes,
+) -> Bool {
+  every bit in 0..word_bits {
+    if 0 <= word * word_bits + bit < size {
+      has_bit(bits, bit) == has_bit(notches_of(word * word_bits + bit), hole)
+    }
+  }
+}
+
 // Returns the cards that are notched at every needle, and so fall out, in the deck's order.
 pub fn Deck.shake(self, needles: Holes) -> List<Size> {
+  claim every card: Size { result.has(card) == (card < @size and @falls(card, needles)) }
+  claim is_rising(result)
+
   var falling = all_cards(@size)
-  for hole in notches.list(needles) { keep_notched(edit falling, @by_hole[hole]) }
+  for hole in 0..hole_count {
+    invariant falling.size == @size.ceil_div(word_bits)
+    invariant every card: Int {
+      is_set(falling, card)
+        == (0 <= card < @size and every done in 0..hole {
+          if has_bit(needles, done) { @is_notched(card, done) }
+        })
+    }
+
+    if notches.has(needles, hole) { keep_notched(edit falling, @by_hole[hole]) }
+  }
+
   set_bits(falling)
 }
 
 // Returns a bit array that has each card's bit set, and none of the last word's spare bits.
 fn all_cards(size: Size) -> List<u64> {
+  claim result.size == size.ceil_div(word_bits)
+  claim every card: Int { is_set(result, card) == (0 <= card < size) }
+
   var words = List.filled(size / word_bits, u64.max_value())
   if size % word_bits > 0 { words.push((u64(1) << (size % word_bits)) - 1) }
   words
@@ -39,26 +132,56 @@ fn all_cards(size: Size) -> List<u64> {
 
 simd fn keep_notched(edit falling: [u64], notched: [u64]) {
   require notched.size == falling.size
+  claim every card: Int {
+    is_set(falling, card) == (is_set(old falling, card) and is_set(notched, card))
+  }
 
   for word in 0..falling.size { falling[word] &= notched[word] }
 }
 
 fn set_bits(words: [u64]) -> List<Size> {
+  claim every position: Size { result.has(position) == is_set(words, position) }
+  claim is_rising(result)
+
   var positions = List<Size>()
   for word, bits in words {
+    invariant lists_bits_below(positions, words, word * word_bits)
+
     var remaining = bits
+    spec var from = 0
     while remaining != 0 {
-      positions.push(word * word_bits + masks.first_set_bit(remaining))
+      invariant 0 <= from <= word_bits
+      invariant every bit in 0..word_bits {
+        has_bit(remaining, bit) == (bit >= from and has_bit(bits, bit))
+      }
+
+      invariant lists_bits_below(positions, words, word * word_bits + from)
+
+      bit = masks.first_set_bit(remaining)
+      positions.push(word * word_bits + bit)
       remaining = masks.clear_first_set_bit(remaining)
+      spec from = bit + 1
     }
   }
 
   positions
 }
 
+spec fn lists_bits_below(positions: [Size], words: [u64], end: Int) -> Bool {
+  every position: Size {
+    positions.has(position) == (position < end and is_set(words, position))
+  }
+}
+
 // Turns a word for each of 64 cards into a word for each of 64 holes. It swaps the square's two
 // off-diagonal quarters, then does the same inside each quarter, and so on down to single bits.
 simd fn transpose(edit square: [u64; word_bits]) {
+  claim every row in 0..64 {
+    every column in 0..64 {
+      has_bit(square[row], column) == has_bit((old square)[column], row)
+    }
+  }
+
   swap_quarters(edit square, 32, 0x0000_0000_ffff_ffff)
   swap_quarters(edit square, 16, 0x0000_ffff_0000_ffff)
   swap_quarters(edit square, 8, 0x00ff_00ff_00ff_00ff)

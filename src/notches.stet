@@ -27,18 +27,35 @@ fn draw_code() -> List<Holes> {
 
 pub fn of_trait(trait: Trait) -> Holes { code[Int(trait)] }
 
+pub spec fn cuts(traits: [Trait], hole: Int) -> Bool {
+  any trait in traits { has_bit(of_trait(trait), hole) }
+}
+
 // Returns every hole that any of the traits notches. For a moth's traits that's its card, and for
 // the observed traits it's where the needles go.
 pub fn superimpose(traits: [Trait]) -> Holes {
+  claim every hole in 0..hole_count { has_bit(result, hole) == cuts(traits, hole) }
+
   var holes: Holes = 0
-  for trait in traits { holes |= of_trait(trait) }
+  for done, trait in traits {
+    invariant every hole in 0..hole_count { has_bit(holes, hole) == cuts(traits[..done], hole) }
+
+    holes |= of_trait(trait)
+  }
+
   holes
 }
 
-pub fn has(holes: Holes, hole: Hole) -> Bool { (holes >> hole) & 1 == 1 }
+pub fn has(holes: Holes, hole: Hole) -> Bool {
+  claim result == has_bit(holes, hole)
+
+  (holes >> hole) & 1 == 1
+}
 
 // Returns the holes in rising order.
 pub fn list(holes: Holes) -> List<Hole> {
+  claim every hole in 0..hole_count { result.has(hole) == has_bit(holes, hole) }
+
   var found = List<Hole>()
   for hole in 0..hole_count {
     if has(holes, hole) { found.push(hole) }

@@ -15,7 +15,11 @@ pub data Moth { traits: [Trait; feature_count] }
 pub fn Moth.has(self, trait: Trait) -> Bool { @traits.has(trait) }
 
 // The notches of the moth's card.
-pub fn Moth.notches(self) -> Holes { notches.superimpose(@traits) }
+pub fn Moth.notches(self) -> Holes {
+  claim every hole in 0..notches.hole_count { has_bit(result, hole) == notches.cuts(@traits, hole) }
+
+  notches.superimpose(@traits)
+}
 
 const choices: List<List<Trait>> = Feature.all.map(feature => feature.traits())
 
