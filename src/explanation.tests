@@ -1,5 +1,3 @@
-import ./collection { Collection }
-
 // Card 1 is drawn in main.tests. It isn't a summer moth, and of summer's holes it has only one.
 test "each needle gets all the traits that cut it, and an uncut hole gets none" {
   moth = species.invent(0)
