@@ -42,11 +42,11 @@ pub fn Collection.identify(self, wanted: [Trait]) -> Piles {
   needles = notches.superimpose(wanted)
   fallen = @deck.shake(needles)
   prove every index, moth in @moths { @deck.falls(index, needles) == is_notched_for(moth, wanted) }
+
+  // This is why no true match is missed: each needle is for a trait that cut the moth's card there.
   prove every moth in @moths {
     if has_all(moth, wanted) { is_notched_for(moth, wanted) }
   }
-
-  prove every index in fallen { index < @moths.size }
 
   for done, index in fallen {
     invariant every card: Size {

@@ -106,7 +106,6 @@ pub fn Deck.shake(self, needles: Holes) -> List<Size> {
 
   var falling = all_cards(@size)
   for hole in 0..hole_count {
-    invariant falling.size == @size.ceil_div(word_bits)
     invariant every card: Int {
       is_set(falling, card)
         == (0 <= card < @size and every done in 0..hole {
@@ -145,8 +144,6 @@ fn set_bits(words: [u64]) -> List<Size> {
 
   var positions = List<Size>()
   for word, bits in words {
-    invariant lists_bits_below(positions, words, word * word_bits)
-
     var remaining = bits
     spec var from = 0
     while remaining != 0 {

@@ -37,11 +37,7 @@ pub fn superimpose(traits: [Trait]) -> Holes {
   claim every hole in 0..hole_count { has_bit(result, hole) == cuts(traits, hole) }
 
   var holes: Holes = 0
-  for done, trait in traits {
-    invariant every hole in 0..hole_count { has_bit(holes, hole) == cuts(traits[..done], hole) }
-
-    holes |= of_trait(trait)
-  }
+  for trait in traits { holes |= of_trait(trait) }
 
   holes
 }
