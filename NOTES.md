@@ -15,3 +15,12 @@ None of these blocks anything. Each says what the program does today.
    has and that really notch that hole.
 5. However long a pile is, its count is exact, and I can get to every card in it, once.
 6. The same question always gets the same answer, so an exhibit's labels stay true.
+
+## Other rules that a user would notice
+- Traits may be typed in any case and order, and one that's named twice counts once.
+- Holes are numbered 1 to 64, and cards 1 to 1,000,000. Both piles are listed in card order.
+- The two piles are paged together. A page past the end of a pile isn't an error: the heading says
+  which page has its last card. `--page` and `--all` can't be used together.
+- Species are invented independently, so about one in fourteen shares all eight traits with another.
+  Both are then true matches.
+- `--time` writes to standard error, so that standard output is the same on every run.
