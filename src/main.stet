@@ -30,6 +30,9 @@ type CardNumber = Int where 1 <= it <= species.count
 Options is cli.Cli { command as "COMMAND" }
 Find is cli.Cli { page as "--page N" }
 
+// The cards are punched when the program is built, so a run only has to read them.
+const exhibit = Collection(species.invent_first(species.count))
+
 type UnknownTrait { word: Text }
 
 // A trait that's named twice counts once.
@@ -49,13 +52,12 @@ fn Find.view(self) -> View {
 
 fn find(words: [Text], options: Find) {
   wanted = parse_traits(words)
-  collection = Collection(species.invent_first(species.count))
 
   start = Clock.monotonic()
-  piles = collection.identify(wanted)
+  piles = exhibit.identify(wanted)
   if options.time { Log.line("the search took {Clock.monotonic() - start}") }
 
-  io.with_stdout(print => report.search(collection.moths, wanted, piles, options.view(), print))
+  io.with_stdout(print => report.search(exhibit.moths, wanted, piles, options.view(), print))
 }
 
 fn run(command: Command) {

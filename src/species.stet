@@ -1,6 +1,5 @@
 // The invented species. Each one follows from its card's index alone, so every run has the same
 // ones.
-import parallel
 import ./notches { Holes }
 import ./traits { Feature, Trait }
 
@@ -40,7 +39,7 @@ pub fn invent(index: Index) -> Moth {
 pub fn invent_first(size: Size) -> List<Moth> {
   require size <= count
 
-  parallel.filled_by(size, index => invent(index))
+  List.filled_by(size, index => invent(index))
 }
 
 // This is SplitMix64's output for a position in its stream.
