@@ -1,70 +1,142 @@
 // The species and their cards, and the search that tells true matches from false drops.
+import ./blocks { Block, block_cards, is_set, word_bits }
 import ./deck { Deck }
-import ./notches
+import ./notches { Holes }
 import ./species { Moth }
 import ./traits { Trait }
 
-// A moth's card is at the same index in the deck.
-pub type Collection { pub readonly moths: List<Moth>, deck: Deck }
+// A moth's card is at the same index in the deck. What's written on the cards is kept as a bit
+// array for each trait, so that the cards that fall can be sorted a word at a time too.
+pub type Collection {
+  pub readonly moths: ProofOnly<List<Moth>>,
+  pub readonly deck: Deck,
+  by_trait: List<List<u64>>,
+}
   claim @deck.size == @moths.size
   claim every index, moth in @moths {
     every hole in 0..notches.hole_count {
       @deck.is_notched(index, hole) == notches.cuts(moth.traits, hole)
     }
   }
+  claim records(@by_trait, @moths)
 
-// The indexes of the cards that fell out, in the deck's order.
-pub data Piles { matches: List<Size>, false_drops: List<Size> }
-
-pub fn Collection.new(take moths: List<Moth>) -> Collection {
-  claim result.moths == old moths
-
-  punched = Deck.punch(moths.size, index => moths[index].notches())
-  Collection { moths, deck: punched }
+spec fn records(by_trait: [List<u64>], moths: [Moth]) -> Bool {
+  by_trait.size == Trait.all.size and every index, moth in moths {
+    every trait: Trait {
+      is_set(by_trait[Int(trait)], index) == moth.traits.has(trait)
+    }
+  }
 }
 
-// Shakes the deck once, and then reads only the cards that fell, as a person would.
-pub fn Collection.identify(self, wanted: [Trait]) -> Piles {
-  // The true matches are what a plain check of every species finds, so none is ever missed.
-  claim every index, moth in @moths { result.matches.has(index) == has_all(moth, wanted) }
+pub fn Collection.new(moths: [Moth]) -> Collection {
+  claim result.moths == moths
 
-  // The false drops are the other species that are notched at every needle.
-  claim every index, moth in @moths {
-    result.false_drops.has(index) == (not has_all(moth, wanted) and is_notched_for(moth, wanted))
+  Collection {
+    moths: proof_only(moths),
+    deck: Deck.punch(moths.size, index => moths[index].notches()),
+    by_trait: trait_arrays(moths),
   }
+}
 
-  // Each pile has only real cards, once each and in order.
-  claim every index in result.matches { index < @moths.size }
-  claim every index in result.false_drops { index < @moths.size }
-  claim deck.is_rising(result.matches) and deck.is_rising(result.false_drops)
-
-  var matches = List<Size>(), false_drops = List<Size>()
-  needles = notches.superimpose(wanted)
-  fallen = @deck.shake(needles)
-  prove every index, moth in @moths { @deck.falls(index, needles) == is_notched_for(moth, wanted) }
-
-  // This is why no true match is missed: each needle is for a trait that cut the moth's card there.
-  prove every moth in @moths {
-    if has_all(moth, wanted) { is_notched_for(moth, wanted) }
-  }
-
-  for done, index in fallen {
-    invariant every card: Size {
-      matches.has(card) == (fallen[..done].has(card) and has_all(@moths[card], wanted))
-    }
-
-    invariant every card: Size {
-      false_drops.has(card) == (fallen[..done].has(card) and not has_all(@moths[card], wanted))
-    }
-
-    if wanted.all(trait => @moths[index].has(trait)) {
-      matches.push(index)
-    } else {
-      false_drops.push(index)
+fn trait_arrays(moths: [Moth]) -> List<List<u64>> {
+  var by_trait = Trait.all.map(_ => blocks.empty_array(moths.size))
+  for index, moth in moths {
+    for trait in moth.traits {
+      by_trait[Int(trait)][index / word_bits] |= u64(1) << (index % word_bits)
     }
   }
 
-  Piles { matches, false_drops }
+  by_trait
+}
+
+type Search { collection: read Collection, wanted: [Trait], needles: Holes }
+
+type Kind = matches | false_drops
+
+// The true matches are what a plain check of every species finds. The false drops are the other
+// species that are notched at every needle.
+spec fn Search.finds(self, kind: Kind, card: Int) -> Bool {
+  if not (0 <= card < @collection.moths.size) { return false }
+  moth = @collection.moths[card]
+  match kind {
+    :matches => has_all(moth, @wanted)
+    :false_drops => not has_all(moth, @wanted) and is_notched_for(moth, @wanted)
+  }
+}
+
+// The cards of one block that fell out.
+data Fallen { matches: Block, false_drops: Block }
+
+// Shakes one block of the deck, and reads what's written on its cards only if some of them fell.
+inline fn Search.sort_block(self, number: Size) -> Fallen {
+  tested claim every position in 0..block_cards {
+    card = number * block_cards + position
+    is_set(result.matches, position) == @finds(:matches, card)
+      and is_set(result.false_drops, position) == @finds(:false_drops, card)
+  }
+
+  fallen = @collection.deck.shake(number, @needles)
+  var matches = fallen
+  if not blocks.is_empty(fallen) {
+    for trait in @wanted {
+      blocks.keep_common(edit matches, @collection.by_trait[Int(trait)], number)
+    }
+  }
+
+  Fallen { matches, false_drops: blocks.difference(fallen, matches) }
+}
+
+// Most of a pile is never shown, so it keeps only how many cards came from each block. Listing some
+// of its cards shakes their blocks again.
+pub type Pile { search: Search, kind: Kind, block_sizes: List<u16>, pub readonly size: Size }
+
+pub spec fn Pile.has(self, card: Int) -> Bool { @search.finds(@kind, card) }
+
+pub data Piles { matches: Pile, false_drops: Pile }
+
+fn Pile.new(search: Search, kind: Kind, take block_sizes: List<u16>) -> Pile {
+  size = block_sizes.sum(block_size => Int(block_size))
+  Pile { search, kind, block_sizes, size }
+}
+
+// Shakes the whole deck, and counts what falls.
+pub simd fn Collection.identify(self, wanted: [Trait]) -> Piles {
+  search = Search { collection: self, wanted, needles: notches.superimpose(wanted) }
+  block_count = blocks.block_count(@deck.size)
+  var matches = List.filled(block_count, u16(0)), false_drops = List.filled(block_count, u16(0))
+  for number in 0..block_count {
+    fallen = search.sort_block(number)
+    matches[number] = u16(blocks.count(fallen.matches))
+    false_drops[number] = u16(blocks.count(fallen.false_drops))
+  }
+
+  Piles {
+    matches: Pile(search, :matches, matches),
+    false_drops: Pile(search, :false_drops, false_drops),
+  }
+}
+
+// Returns the indexes of the cards from `start` up to `end` in the pile, which is in the deck's
+// order.
+pub simd fn Pile.cards(self, start: Size, end: Size) -> List<Size> {
+  require start <= end <= @size
+
+  var cards = List<Size>(), passed = 0, skipped = 0
+  for number, block_size in @block_sizes {
+    if passed >= end { break }
+    passed += block_size
+    if passed <= start {
+      skipped = passed
+    } else if block_size > 0 {
+      fallen = @search.sort_block(number)
+      block = if @kind is :matches { fallen.matches } else { fallen.false_drops }
+      blocks.list_cards(block, number, edit cards)
+    }
+  }
+
+  cards.truncate(end - skipped)
+  cards.remove_range(0, start - skipped)
+  cards
 }
 
 pub spec fn has_all(moth: Moth, wanted: [Trait]) -> Bool {

@@ -1,34 +1,25 @@
 // The deck, stored as one bit array for each hole. A search reads only the arrays of the needled
 // holes, and each word of one answers for 64 cards.
 import masks
+import ./blocks { Block, block_cards, block_words, is_set, word_bits }
 import ./notches { Holes, hole_count }
 
-const word_bits = 64
+// With more needles than this, the first few often hold up a whole block, so it pays to look.
+const many_needles = 16
 
 // Bit b of by_hole[h][w] is set if card 64 * w + b is notched at hole h.
 pub type Deck { by_hole: List<List<u64>>, pub readonly size: Size }
   claim @by_hole.size == hole_count
-  claim every words in @by_hole { words.size == @size.ceil_div(word_bits) }
+  claim every words in @by_hole { words.size == blocks.block_count(@size) * block_words }
 
 pub spec fn Deck.is_notched(self, card: Int, hole: Int) -> Bool {
   0 <= hole < @by_hole.size and is_set(@by_hole[hole], card)
-}
-
-spec fn is_set(words: [u64], position: Int) -> Bool {
-  0 <= position < word_bits * words.size
-    and has_bit(words[position / word_bits], position % word_bits)
 }
 
 // A card falls when no needle is left in an uncut hole.
 pub spec fn Deck.falls(self, card: Int, needles: Holes) -> Bool {
   every hole in 0..hole_count {
     if has_bit(needles, hole) { @is_notched(card, hole) }
-  }
-}
-
-pub spec fn is_rising(cards: [Int]) -> Bool {
-  every i in 0..cards.size {
-    every j in i + 1..cards.size { cards[i] < cards[j] }
   }
 }
 
@@ -42,7 +33,7 @@ pub fn Deck.punch(size: Size, notches_of: pure fn(Size) -> Holes) -> Deck {
   }
 
   word_count = size.ceil_div(word_bits)
-  var by_hole = List.filled_by(hole_count, _ => List.filled(word_count, u64(0)))
+  var by_hole = List.filled_by(hole_count, _ => blocks.empty_array(size))
   for word in 0..word_count {
     invariant every hole in 0..hole_count {
       every done in 0..word { holds(by_hole[hole][done], hole, done, size, notches_of) }
@@ -99,74 +90,25 @@ spec fn holds(
   }
 }
 
-// Returns the cards that are notched at every needle, and so fall out, in the deck's order.
-pub fn Deck.shake(self, needles: Holes) -> List<Size> {
-  claim every card: Size { result.has(card) == (card < @size and @falls(card, needles)) }
-  claim is_rising(result)
-
-  var falling = all_cards(@size)
-  for hole in 0..hole_count {
-    invariant every card: Int {
-      is_set(falling, card)
-        == (0 <= card < @size and every done in 0..hole {
-          if has_bit(needles, done) { @is_notched(card, done) }
-        })
-    }
-
-    if notches.has(needles, hole) { keep_notched(edit falling, @by_hole[hole]) }
+// Returns the cards of block `number` that are notched at every needle, and so fall out.
+pub inline fn Deck.shake(self, number: Size, needles: Holes) -> Block {
+  require number < blocks.block_count(@size)
+  tested claim every position in 0..block_cards {
+    card = number * block_cards + position
+    is_set(result, position) == (card < @size and @falls(card, needles))
   }
 
-  set_bits(falling)
+  var falling = blocks.first_bits(@size - number * block_cards)
+  keep_notched(edit falling, @by_hole, number, needles)
+  falling
 }
 
-// Returns a bit array that has each card's bit set, and none of the last word's spare bits.
-fn all_cards(size: Size) -> List<u64> {
-  claim result.size == size.ceil_div(word_bits)
-  claim every card: Int { is_set(result, card) == (0 <= card < size) }
-
-  var words = List.filled(size / word_bits, u64.max_value())
-  if size % word_bits > 0 { words.push((u64(1) << (size % word_bits)) - 1) }
-  words
-}
-
-simd fn keep_notched(edit falling: [u64], notched: [u64]) {
-  require notched.size == falling.size
-  claim every card: Int {
-    is_set(falling, card) == (is_set(old falling, card) and is_set(notched, card))
-  }
-
-  for word in 0..falling.size { falling[word] &= notched[word] }
-}
-
-fn set_bits(words: [u64]) -> List<Size> {
-  claim every position: Size { result.has(position) == is_set(words, position) }
-  claim is_rising(result)
-
-  var positions = List<Size>()
-  for word, bits in words {
-    var remaining = bits
-    spec var from = 0
-    while remaining != 0 {
-      invariant 0 <= from <= word_bits
-      invariant every bit in 0..word_bits {
-        has_bit(remaining, bit) == (bit >= from and has_bit(bits, bit))
-      }
-
-      invariant lists_bits_below(positions, words, word * word_bits + from)
-
-      bit = masks.first_set_bit(remaining)
-      positions.push(word * word_bits + bit)
-      remaining = masks.clear_first_set_bit(remaining)
-      spec from = bit + 1
-    }
-  }
-
-  positions
-}
-
-spec fn lists_bits_below(positions: [Size], words: [u64], end: Int) -> Bool {
-  every position: Size {
-    positions.has(position) == (position < end and is_set(words, position))
+inline fn keep_notched(edit falling: Block, by_hole: [List<u64>], number: Size, needles: Holes) {
+  var remaining = needles
+  while remaining != 0 {
+    blocks.keep_common(edit falling, by_hole[masks.first_set_bit(remaining)], number)
+    remaining = masks.clear_first_set_bit(remaining)
+    if needles.count_ones() > many_needles and blocks.is_empty(falling) { return }
   }
 }
 

@@ -14,8 +14,10 @@ test "each needle gets all the traits that cut it, and an uncut hole gets none" 
 test "a false drop's own traits account for every needle" {
   collection = Collection(species.invent_first(500))
   for wanted in Trait.all {
-    for index in collection.identify([wanted]).false_drops {
-      moth = collection.moths[index]
+    asked = [wanted]
+    false_drops = collection.identify(asked).false_drops
+    for index in false_drops.cards(0, false_drops.size) {
+      moth = species.invent(index)
       cuts = explain(moth, wanted)
       expect cuts.map(cut => cut.hole) == notches.list(notches.of_trait(wanted))
       for cut in cuts {

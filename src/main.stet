@@ -57,7 +57,16 @@ fn find(words: [Text], options: Find) {
   piles = exhibit.identify(wanted)
   if options.time { Log.line("the search took {Clock.monotonic() - start}") }
 
-  io.with_stdout(print => report.search(exhibit.moths, wanted, piles, options.view(), print))
+  io.with_stdout(
+    print => report.search(
+      species.count,
+      index => species.invent(index),
+      wanted,
+      piles,
+      options.view(),
+      print,
+    )
+  )
 }
 
 fn run(command: Command) {

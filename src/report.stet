@@ -1,5 +1,5 @@
 // All the text that a user sees. Holes and cards are numbered from 1 here, and from 0 inside.
-import ./collection { Piles }
+import ./collection { Pile, Piles }
 import ./explanation
 import ./names
 import ./notches { Hole, Holes }
@@ -37,19 +37,20 @@ pub fn card(index: species.Index, moth: Moth) -> Text {
 
 // Passes the result of a search to `print` a card at a time, since a pile can be long.
 pub fn search<E>(
-  moths: [Moth],
+  deck_size: Size,
+  moth_at: fn(Size) -> Moth,
   wanted: [Trait],
   piles: Piles,
   view: View,
   print: fn([u8]) fails E,
 ) {
-  print(summary(moths.size, wanted, piles))
+  print(summary(deck_size, wanted, piles))
 
   print(heading("TRUE MATCHES", piles.matches.size, view))
-  for index in shown(piles.matches, view) { print(description(index, moths[index])) }
+  for index in shown(piles.matches, view) { print(description(index, moth_at(index))) }
 
   print(heading("FALSE DROPS", piles.false_drops.size, view))
-  for index in shown(piles.false_drops, view) { print(false_drop(index, moths[index], wanted)) }
+  for index in shown(piles.false_drops, view) { print(false_drop(index, moth_at(index), wanted)) }
 
   last_page = paging.page_count(max(piles.matches.size, piles.false_drops.size))
   if view is :page(number) and number < last_page {
@@ -57,9 +58,9 @@ pub fn search<E>(
   }
 }
 
-fn shown(pile: [Size], view: View) -> [Size] {
+fn shown(pile: Pile, view: View) -> List<Size> {
   (start, end) = view.span(pile.size)
-  pile[start..end]
+  pile.cards(start, end)
 }
 
 fn heading(title: Str, pile_size: Size, view: View) -> Text {

@@ -10,7 +10,9 @@ const winter_moth = Moth { traits: [:plain, :red, :tiny, :combed, :winter, :day,
 
 fn searched(moths: List<Moth>, wanted: [Trait], view: View = :page(1)) -> Text {
   var output = List<u8>()
-  search(moths, wanted, Collection(moths).identify(wanted), view, bytes => output.extend(bytes))
+  collection = Collection(moths)
+  piles = collection.identify(wanted)
+  search(moths.size, index => moths[index], wanted, piles, view, bytes => output.extend(bytes))
   output.utf8_lossy()
 }
 

@@ -1,0 +1,94 @@
+// Bit arrays that have a bit for each card. A search works through them a block at a time, so that
+// the cards that are still falling stay in vector registers and take no memory.
+import masks
+
+pub const word_bits = 64
+pub const block_words = 32
+pub const block_cards = block_words * word_bits
+const cache_line_words = 8
+
+pub type Block = [u64; block_words]
+
+// Bit b of word w stands for position 64 * w + b.
+pub spec fn is_set(words: [u64], position: Int) -> Bool {
+  0 <= position < word_bits * words.size
+    and has_bit(words[position / word_bits], position % word_bits)
+}
+
+pub fn block_count(card_count: Size) -> Size { card_count.ceil_div(block_cards) }
+
+// Returns a bit array with no bit set, padded to a whole number of blocks.
+pub fn empty_array(card_count: Size) -> List<u64> {
+  List.filled(block_count(card_count) * block_words, u64(0))
+}
+
+// Returns a block that has its first `count` bits set, or all of them if it has no more.
+pub inline fn first_bits(count: Size) -> Block {
+  tested claim every position in 0..block_cards { is_set(result, position) == (position < count) }
+
+  var block = [u64.max_value(); block_words]
+  if count < block_cards {
+    for word in 0..block_words { block[word] = low_bits(count - word * word_bits) }
+  }
+
+  block
+}
+
+fn low_bits(count: Int) -> u64 {
+  if count <= 0 { 0 } else if count < word_bits { (u64(1) << count) - 1 } else { u64.max_value() }
+}
+
+// Keeps the bits that are also set in block `number` of the array.
+pub inline fn keep_common(edit block: Block, array: [u64], number: Size) {
+  tested claim every position in 0..block_cards {
+    is_set(block, position)
+      == (is_set(old block, position) and is_set(array, number * block_cards + position))
+  }
+
+  for line in 0..block_words by cache_line_words {
+    array.prefetch((number + 2) * block_words + line)
+  }
+
+  words = array.chunk(number, block_words)
+  for word in 0..block_words { block[word] &= words[word] }
+}
+
+pub inline fn difference(block: Block, removed: Block) -> Block {
+  tested claim every position in 0..block_cards {
+    is_set(result, position) == (is_set(block, position) and not is_set(removed, position))
+  }
+
+  var left = block
+  for word in 0..block_words { left[word] &= ~removed[word] }
+  left
+}
+
+pub inline fn is_empty(block: Block) -> Bool {
+  tested claim if result {
+    every position in 0..block_cards { not is_set(block, position) }
+  }
+
+  var any_bits: u64 = 0
+  for word in 0..block_words { any_bits |= block[word] }
+  any_bits == 0
+}
+
+pub inline fn count(block: Block) -> Size {
+  tested claim result == range_list(0, block_cards).count(position => is_set(block, position))
+
+  var total = 0
+  for word in 0..block_words { total += block[word].count_ones() }
+  total
+}
+
+// Adds the card that each set bit stands for, in rising order, given that this is block `number`.
+pub inline fn list_cards(block: Block, number: Size, edit cards: List<Size>) {
+  for word, bits in block {
+    first = number * block_cards + word * word_bits
+    var remaining = bits
+    while remaining != 0 {
+      cards.push(first + masks.first_set_bit(remaining))
+      remaining = masks.clear_first_set_bit(remaining)
+    }
+  }
+}
