@@ -2,6 +2,8 @@
 // own.
 import ./species
 
+pub const word_count = 1000
+
 const genus_starts = words("""
   Acro Actino Aero Amphi Aniso Astro Brachy Calli Cerato Crypto Cyclo Dasy Dendro Eury Glypho
   Hemi Hetero Holo Hylo Lasio Lepto Litho Lopho Meso Nycto Odonto Ortho Oxy Pachy Phyllo Platy
@@ -31,11 +33,19 @@ const shuffle_factor = 618_033
 fn words(text: Str) -> List<Text> { text.words().map(word => "{word}") }
 
 pub fn of_species(index: species.Index) -> Text {
-  shuffled = (index + 1) * shuffle_factor % species.count
-  genus = compound(genus_starts, genus_ends, shuffled / 1000)
-  epithet = compound(epithet_starts, epithet_ends, shuffled % 1000)
-  "{genus} {epithet}"
+  (genus_number, epithet_number) = word_numbers(index)
+  "{genus(genus_number)} {epithet(epithet_number)}"
 }
+
+// Returns which genus and which epithet a species has.
+pub fn word_numbers(index: species.Index) -> (Int, Int) {
+  shuffled = (index + 1) * shuffle_factor % species.count
+  (shuffled / word_count, shuffled % word_count)
+}
+
+pub fn genus(number: Int) -> Text { compound(genus_starts, genus_ends, number) }
+
+pub fn epithet(number: Int) -> Text { compound(epithet_starts, epithet_ends, number) }
 
 fn compound(starts: [Text], ends: [Text], number: Int) -> Text {
   "{starts[number / ends.size]}{ends[number % ends.size]}"

@@ -1,13 +1,21 @@
 // All the text that a user sees. Holes and cards are numbered from 1 here, and from 0 inside.
 import ./collection { Pile, Piles }
 import ./explanation
+import ./listing
 import ./names
 import ./notches { Hole, Holes }
 import ./paging { View }
 import ./species { Moth }
+import ./spool { Spool }
 import ./traits { Feature, Trait }
 
 const label_width = 12
+
+// Linux fills a file about a third faster when each write is a large power of two.
+const chunk_size = 256 << 10
+
+// How many of a pile's cards are looked up at once.
+const batch_size = 2048
 
 // Lists every trait, with the holes that it notches.
 pub fn code_book() -> Text {
@@ -35,7 +43,7 @@ pub fn card(index: species.Index, moth: Moth) -> Text {
   text
 }
 
-// Passes the result of a search to `print` a card at a time, since a pile can be long.
+// Passes the result of a search to `print` a chunk at a time, since a pile can be long.
 pub fn search<E>(
   deck_size: Size,
   moth_at: fn(Size) -> Moth,
@@ -44,23 +52,45 @@ pub fn search<E>(
   view: View,
   print: fn([u8]) fails E,
 ) {
-  print(summary(deck_size, wanted, piles))
+  var output = Spool(chunk_size)
+  output.add(summary(deck_size, wanted, piles), print)
 
-  print(heading("TRUE MATCHES", piles.matches.size, view))
-  for index in shown(piles.matches, view) { print(description(index, moth_at(index))) }
+  output.add(heading("TRUE MATCHES", piles.matches.size, view), print)
+  each_shown(piles.matches, view, index => {
+    output.add_with(
+      listing.description_room,
+      (edit room) => listing.describe(edit room, index, moth_at(index)),
+      print,
+    )
+  })
 
-  print(heading("FALSE DROPS", piles.false_drops.size, view))
-  for index in shown(piles.false_drops, view) { print(false_drop(index, moth_at(index), wanted)) }
+  output.add(heading("FALSE DROPS", piles.false_drops.size, view), print)
+  each_shown(piles.false_drops, view, index => {
+    moth = moth_at(index)
+    output.add_with(
+      listing.description_room,
+      (edit room) => listing.describe(edit room, index, moth),
+      print,
+    )
+    output.add(false_drop(moth, wanted), print)
+  })
 
   last_page = paging.page_count(max(piles.matches.size, piles.false_drops.size))
   if view is :page(number) and number < last_page {
-    print("\nPage {number} of {last_page}. For more, use --page {number + 1} or --all.\n")
+    output.add(
+      "\nPage {number} of {last_page}. For more, use --page {number + 1} or --all.\n",
+      print,
+    )
   }
+
+  output.finish(print)
 }
 
-fn shown(pile: Pile, view: View) -> List<Size> {
+inline fn each_shown<E>(pile: Pile, view: View, show: fn(Size) fails E) {
   (start, end) = view.span(pile.size)
-  pile.cards(start, end)
+  for first in start..end by batch_size {
+    for index in pile.cards(first, min(first + batch_size, end)) { show(index) }
+  }
 }
 
 fn heading(title: Str, pile_size: Size, view: View) -> Text {
@@ -97,13 +127,9 @@ fn summary(deck_size: Size, wanted: [Trait], piles: Piles) -> Text {
   text
 }
 
-fn description(index: species.Index, moth: Moth) -> Text {
-  "\n{card_title(index)}\n  {trait_names(moth.traits, " ")}\n"
-}
-
 // Accounts for the needles of each wanted trait in turn.
-fn false_drop(index: species.Index, moth: Moth, wanted: [Trait]) -> Text {
-  var text = description(index, moth)
+fn false_drop(moth: Moth, wanted: [Trait]) -> Text {
+  var text = ""
   for trait in wanted {
     if moth.has(trait) {
       text.add("  {trait.name}: yes, which cut holes {hole_numbers(notches.of_trait(trait))}\n")

@@ -1,0 +1,61 @@
+// A buffer for output that's put together from short phrases, up to hundreds of megabytes of it.
+
+// A text that's padded to n bytes, so that copying it takes a move or two and no loop. The last
+// byte has its size.
+pub type Phrase<n> { bytes: [u8; n] }
+
+pub fn Phrase.new<n>(text: Str) -> Phrase<n> {
+  require text.size < n
+
+  var bytes = [u8(0); n]
+  bytes[..text.size].copy_from(text.bytes)
+  bytes[n - 1] = u8(text.size)
+  Phrase { bytes }
+}
+
+// Most of a long phrase's bytes are usually padding, so only this many are copied unasked.
+const eager_bytes = 64
+
+// Writes the phrase at `at`, and moves `at` past it. It may overwrite up to n bytes.
+pub inline fn Phrase.put<n>(self, edit room: [u8], edit at: Size) {
+  size = @bytes[n - 1]
+  room[at..at + min(n, eager_bytes)].copy_from(@bytes[..min(n, eager_bytes)])
+  if n > eager_bytes and size > eager_bytes { room[at..at + n].copy_from(@bytes) }
+  at += size
+}
+
+// Prints in chunks of exactly `chunk_size` bytes, but for the last.
+pub type Spool { buffer: List<u8>, used: Size, chunk_size: Size } where chunk_size > 0
+
+pub fn Spool.new(chunk_size: Size) -> Spool { Spool { buffer: [], used: 0, chunk_size } }
+
+// Calls `fill` with `max_size` bytes of room, and keeps as many of them as it returns.
+pub inline fn Spool.add_with<E>(
+  edit self,
+  max_size: Size,
+  fill: fn(edit [u8]) -> Size,
+  print: fn([u8]) fails E,
+) {
+  if @buffer.size < @used + max_size { @make_room(max_size) }
+  @used += fill(edit @buffer[@used..@used + max_size])
+  while @used >= @chunk_size {
+    print(@buffer[..@chunk_size])
+    @used -= @chunk_size
+    @buffer.copy_items(@chunk_size, 0, @used)
+  }
+}
+
+// The buffer grows only as it's used, so that a single page doesn't touch a whole chunk's memory.
+fn Spool.make_room(edit self, size: Size) {
+  @buffer.reserve(@chunk_size + size - @buffer.size)
+  @buffer.grow_to(@used + size, 0)
+}
+
+pub fn Spool.add<E>(edit self, text: Str, print: fn([u8]) fails E) {
+  @add_with(text.size, (edit room) => {
+    room.copy_from(text.bytes)
+    text.size
+  }, print)
+}
+
+pub fn Spool.finish<E>(take self, print: fn([u8]) fails E) { print(@buffer[..@used]) }
