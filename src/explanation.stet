@@ -1,13 +1,14 @@
 // Why a card fell: which of the moth's own traits cut the notch at each needle.
+import arrays
 import ./collection { Collection }
-import ./notches { Hole }
+import ./notches { Hole, notches_per_trait }
 import ./species { Moth }
 import ./traits { Trait }
 
 // A needled hole, and all of the moth's traits that notch it.
 pub data Cut { hole: Hole, traits: List<Trait> }
 
-// Accounts for each needle that's pushed for the wanted trait.
+// Accounts for each needle that's pushed for the wanted trait. It's the plain version of `blame`.
 pub fn explain(moth: Moth, wanted: Trait) -> List<Cut> {
   // It has each of the trait's needles, and no other hole.
   claim every hole in 0..notches.hole_count {
@@ -38,4 +39,44 @@ pub proof fn false_drops_are_explained(
 ) {
   require collection.identify(wanted).false_drops.has(index), wanted.has(trait)
   claim every cut in explain(collection.moths[index], trait) { cut.traits.size > 0 }
+}
+
+// All the traits that notch a hole.
+pub fn suspects(hole: Hole) -> List<Trait> {
+  Trait.all.filter(trait => notches.has(notches.of_trait(trait), hole))
+}
+
+// Some of a hole's suspects, in which suspect s is bit s.
+pub type Culprits = u16
+
+pub fn name_culprits(hole: Hole, culprits: Culprits) -> List<Trait> {
+  suspects(hole).filter(trait => culprits & as_culprit(hole, trait) != 0)
+}
+
+fn as_culprit(hole: Hole, trait: Trait) -> Culprits {
+  if suspects(hole).find(trait) is some(position) { u16(1) << position } else { 0 }
+}
+
+// The culprits at each of a trait's needles, from the lowest hole up.
+pub type Blame = [Culprits; notches_per_trait]
+
+// shares[wanted][own] is the part of the blame that one of a moth's own traits takes.
+const shares: List<[Blame; Trait.all.size]> = Trait.all.map(wanted => {
+  holes = notches.list(notches.of_trait(wanted))
+  arrays.filled_by(own => arrays.filled_by(needle => as_culprit(holes[needle], Trait.all[own])))
+})
+
+// Accounts for all of the wanted trait's needles at once.
+pub inline fn blame(moth: Moth, wanted: Trait) -> Blame {
+  tested claim every needle, cut in explain(moth, wanted) {
+    Set.of(name_culprits(cut.hole, result[needle])) == Set.of(cut.traits)
+  }
+
+  var total = [Culprits(0); notches_per_trait]
+  for own in moth.traits {
+    share = shares[Int(wanted)][Int(own)]
+    for needle in 0..notches_per_trait { total[needle] |= share[needle] }
+  }
+
+  total
 }

@@ -1,6 +1,9 @@
 // The entry that a pile has for each card. There can be hundreds of thousands, so they're copied
 // together from phrases that are made when the program is built.
+import arrays
+import ./explanation
 import ./names
+import ./notches { Hole, Holes, notches_per_trait }
 import ./species { Moth }
 import ./spool { Phrase }
 import ./traits { Trait }
@@ -33,4 +36,80 @@ pub inline fn describe(edit room: [u8], index: species.Index, moth: Moth) -> Siz
   for trait in moth.traits { trait_words[Int(trait)].put(edit room, edit at) }
   room[at] = '\n'
   at + 1
+}
+
+pub fn hole_number(hole: Hole) -> Text { "{hole + 1}" }
+
+pub fn hole_numbers(holes: Holes) -> Text {
+  notches.list(holes).map(hole => hole_number(hole)).join(" ")
+}
+
+// Each hole in turn has a line here for every set of culprits, in the order of their bits.
+const cut_lines = List.filled_by(notches.hole_count, hole => lines_for(hole)).flatten()
+const line_counts = List.filled_by(notches.hole_count, hole => lines_for(hole).size)
+
+fn lines_for(hole: Hole) -> List<Phrase<128>> {
+  List.filled_by(1 << explanation.suspects(hole).size, culprits => {
+    trait_names = explanation.name_culprits(hole, u16(culprits)).map(trait => trait.name)
+    Phrase<128>(
+      "    hole {hole_number(hole).pad_start(2)} was cut by {trait_names.join(" and ")}\n"
+    )
+  })
+}
+
+// What an explanation can say about one trait.
+data Wording {
+  yes: Phrase<64>,
+  no: Phrase<32>,
+  instead: Phrase<32>,
+  first_lines: [Size; notches_per_trait],  // where each of its holes starts in cut_lines
+}
+
+const wordings = Trait.all.map(trait => {
+  holes = notches.of_trait(trait)
+  Wording {
+    yes: Phrase<64>("  {trait.name}: yes, which cut holes {hole_numbers(holes)}\n"),
+    no: Phrase<32>("  {trait.name}: NO, it has "),
+    instead: Phrase<32>("{trait.name} instead, but\n"),
+    first_lines: arrays.filled_by(needle => line_counts[..notches.list(holes)[needle]].sum()),
+  }
+})
+
+const verdict_room = 32 + 32 + 128 * notches_per_trait
+
+pub fn false_drop_room(wanted: [Trait]) -> Size { description_room + wanted.size * verdict_room }
+
+// Describes a false drop, accounts for the needles of each wanted trait, and returns the size of it
+// all.
+pub inline fn describe_false_drop(
+  edit room: [u8],
+  index: species.Index,
+  moth: Moth,
+  wanted: [Trait],
+) -> Size {
+  var at = describe(edit room, index, moth)
+  for trait in wanted {
+    at += give_verdict(edit room[at..at + verdict_room], moth, trait)
+  }
+
+  at
+}
+
+inline fn give_verdict(edit room: [u8], moth: Moth, wanted: Trait) -> Size {
+  var at: Size = 0
+  wording = wordings[Int(wanted)]
+  actual = moth.traits[Int(wanted.feature)]
+  if actual == wanted {
+    wording.yes.put(edit room, edit at)
+    return at
+  }
+
+  wording.no.put(edit room, edit at)
+  wordings[Int(actual)].instead.put(edit room, edit at)
+  blame = explanation.blame(moth, wanted)
+  for needle in 0..notches_per_trait {
+    cut_lines[wording.first_lines[needle] + blame[needle]].put(edit room, edit at)
+  }
+
+  at
 }

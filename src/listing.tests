@@ -17,3 +17,45 @@ test "a card's number is right where it gains a digit" {
   number = each(1, 9, 10, 99, 100, 999, 1000, 1001, 9999, 10_000, 100_000, 999_999, 1_000_000)
   check_description(number - 1, species.invent(number - 1))
 }
+
+fn plain_false_drop(index: species.Index, moth: Moth, wanted: [Trait]) -> Text {
+  var text = plain_description(index, moth)
+  for trait in wanted {
+    if moth.has(trait) {
+      text.add("  {trait.name}: yes, which cut holes {hole_numbers(notches.of_trait(trait))}\n")
+      continue
+    }
+
+    actual = moth.traits.filter(own => own.feature == trait.feature)
+    text.add("  {trait.name}: NO, it has {joined_names(actual)} instead, but\n")
+    for cut in explanation.explain(moth, trait) {
+      hole = hole_number(cut.hole).pad_start(2)
+      text.add("    hole {hole} was cut by {joined_names(cut.traits)}\n")
+    }
+  }
+
+  text
+}
+
+fn joined_names(traits: [Trait]) -> Text { traits.map(trait => trait.name).join(" and ") }
+
+fn check_false_drop(index: species.Index, moth: Moth, wanted: [Trait]) {
+  var room = List.filled(false_drop_room(wanted), u8(0))
+  size = describe_false_drop(edit room, index, moth, wanted)
+  expect room[..size].utf8_lossy() == plain_false_drop(index, moth, wanted)
+}
+
+test "any species is explained as the plain version does" (
+  index: species.Index,
+  wanted: List<Trait>,
+) {
+  check_false_drop(index, species.invent(index), wanted)
+}
+
+// These have the longest lines.
+test "a moth that notches one hole with as many traits as it can has them all named" {
+  suspects = explanation.suspects(each(0..notches.hole_count))
+  var moth = species.invent(0)
+  for trait in suspects { moth.traits[Int(trait.feature)] = trait }
+  check_false_drop(0, moth, suspects)
+}

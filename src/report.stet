@@ -1,9 +1,8 @@
 // All the text that a user sees. Holes and cards are numbered from 1 here, and from 0 inside.
 import ./collection { Pile, Piles }
-import ./explanation
-import ./listing
+import ./listing { hole_number, hole_numbers }
 import ./names
-import ./notches { Hole, Holes }
+import ./notches { Holes }
 import ./paging { View }
 import ./species { Moth }
 import ./spool { Spool }
@@ -66,13 +65,11 @@ pub fn search<E>(
 
   output.add(heading("FALSE DROPS", piles.false_drops.size, view), print)
   each_shown(piles.false_drops, view, index => {
-    moth = moth_at(index)
     output.add_with(
-      listing.description_room,
-      (edit room) => listing.describe(edit room, index, moth),
+      listing.false_drop_room(wanted),
+      (edit room) => listing.describe_false_drop(edit room, index, moth_at(index), wanted),
       print,
     )
-    output.add(false_drop(moth, wanted), print)
   })
 
   last_page = paging.page_count(max(piles.matches.size, piles.false_drops.size))
@@ -127,30 +124,6 @@ fn summary(deck_size: Size, wanted: [Trait], piles: Piles) -> Text {
   text
 }
 
-// Accounts for the needles of each wanted trait in turn.
-fn false_drop(moth: Moth, wanted: [Trait]) -> Text {
-  var text = ""
-  for trait in wanted {
-    if moth.has(trait) {
-      text.add("  {trait.name}: yes, which cut holes {hole_numbers(notches.of_trait(trait))}\n")
-      continue
-    }
-
-    actual = moth.traits.filter(own => own.feature == trait.feature)
-    text.add("  {trait.name}: NO, it has {trait_names(actual, " and ")} instead, but\n")
-    for cut in explanation.explain(moth, trait) {
-      hole = hole_number(cut.hole).pad_start(2)
-      text.add("    hole {hole} was cut by {trait_names(cut.traits, " and ")}\n")
-    }
-  }
-
-  text
-}
-
-fn trait_names(traits: [Trait], separator: Str) -> Text {
-  traits.map(trait => trait.name).join(separator)
-}
-
 fn card_title(index: species.Index) -> Text { "#{index + 1} {names.of_species(index)}" }
 
 // Numbers every eighth hole of the edges that are drawn below it.
@@ -167,10 +140,4 @@ fn edge(label: Str, holes: Holes, marked: Char, unmarked: Char) -> Text {
   }
 
   "{line}\n"
-}
-
-fn hole_number(hole: Hole) -> Text { "{hole + 1}" }
-
-fn hole_numbers(holes: Holes) -> Text {
-  notches.list(holes).map(hole => hole_number(hole)).join(" ")
 }
