@@ -69,17 +69,19 @@ def main(programs, path):
             os.remove(path)
         assert len(digests) == 1, f"the builds disagree on {arguments}"
 
-    totals = {program: {kind: [0] * DAYS for kind in KINDS} for program in programs}
-    for day in range(DAYS):
-        for program in programs:
-            for kind, arguments in runs:
-                totals[program][kind][day] += time_run(program, arguments, path)
+    times = {program: [[] for _ in runs] for program in programs}
+    for _ in range(DAYS):
+        for number, (_, arguments) in enumerate(runs):
+            for program in random.sample(programs, len(programs)):
+                times[program][number].append(time_run(program, arguments, path))
                 os.remove(path)
 
-    print("".join(f"{kind:>9}" for kind in KINDS + ["day"]), " (ms, the median day)")
+    print("".join(f"{kind:>9}" for kind in KINDS + ["day"]), " (ms, from each run's median)")
     for program in programs:
-        medians = [statistics.median(totals[program][kind]) for kind in KINDS]
-        print("".join(f"{ms:9.1f}" for ms in medians + [sum(medians)]), "", program)
+        totals = dict.fromkeys(KINDS, 0)
+        for (kind, _), samples in zip(runs, times[program]):
+            totals[kind] += statistics.median(samples)
+        print("".join(f"{ms:9.1f}" for ms in [*totals.values(), sum(totals.values())]), "", program)
 
 
 with tempfile.TemporaryDirectory() as folder:
