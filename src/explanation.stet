@@ -1,5 +1,5 @@
 // Why a card fell: which of the moth's own traits cut the notch at each needle.
-import arrays
+import ./bundles { Bundles }
 import ./collection { Collection }
 import ./notches { Hole, notches_per_trait }
 import ./species { Moth }
@@ -60,21 +60,27 @@ fn as_culprit(hole: Hole, trait: Trait) -> Culprits {
 // The culprits at each of a trait's needles, from the lowest hole up.
 pub type Blame = [Culprits; notches_per_trait]
 
-// shares[wanted][own] is the part of the blame that one of a moth's own traits takes.
-const shares: List<[Blame; Trait.all.size]> = Trait.all.map(wanted => {
+// A row for each wanted trait has the part of the blame that each bundle takes.
+const shares: List<Blame> = Trait.all.flat_map(wanted => {
   holes = notches.list(notches.of_trait(wanted))
-  arrays.filled_by(own => arrays.filled_by(needle => as_culprit(holes[needle], Trait.all[own])))
+  bits = holes.map(hole => Trait.all.map(trait => as_culprit(hole, trait)))
+  bundles.all.map(own => {
+    var share = [Culprits(0); notches_per_trait]
+    for trait in own {
+      for needle in 0..notches_per_trait { share[needle] |= bits[needle][Int(trait)] }
+    }
+
+    share
+  })
 })
 
-// Accounts for all of the wanted trait's needles at once.
-pub inline fn blame(moth: Moth, wanted: Trait) -> Blame {
-  tested claim every needle, cut in explain(moth, wanted) {
-    Set.of(name_culprits(cut.hole, result[needle])) == Set.of(cut.traits)
-  }
+const row_size = bundles.all.size
 
+// Accounts for all of the wanted trait's needles at once.
+pub inline fn blame(moth: Bundles, wanted: Trait) -> Blame {
   var total = [Culprits(0); notches_per_trait]
-  for own in moth.traits {
-    share = shares[Int(wanted)][Int(own)]
+  for bundle in moth {
+    share = shares[Int(wanted) * row_size + bundle]
     for needle in 0..notches_per_trait { total[needle] |= share[needle] }
   }
 

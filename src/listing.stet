@@ -1,10 +1,11 @@
 // The entry that a pile has for each card. There can be hundreds of thousands, so they're copied
 // together from phrases that are made when the program is built.
 import arrays
+import ./bundles { Bundles }
 import ./explanation
 import ./names
 import ./notches { Hole, Holes, notches_per_trait }
-import ./species { Moth }
+import ./species
 import ./spool { Phrase }
 import ./traits { Trait }
 
@@ -13,12 +14,12 @@ const number_starts = List.filled_by(species.count / 1000 + 1, n => Phrase<8>("\
 const number_ends = List.filled_by(1000, n => Phrase<4>(n.zero_pad(3)))
 const genera = List.filled_by(names.word_count, n => Phrase<16>(" {names.genus(n)} "))
 const epithets = List.filled_by(names.word_count, n => Phrase<16>("{names.epithet(n)}\n "))
-const trait_words = Trait.all.map(trait => Phrase<16>(" {trait.name}"))
+const trait_words = bundles.all.map(own => Phrase<32>(own.map(trait => " {trait.name}").join("")))
 
-pub const description_room = 8 + 4 + 16 + 16 + 16 * species.feature_count + 1
+pub const description_room = 8 + 4 + 16 + 16 + 32 * bundles.group_count + 1
 
 // Writes a card's number, name and traits, and returns their size.
-pub inline fn describe(edit room: [u8], index: species.Index, moth: Moth) -> Size {
+pub inline fn describe(edit room: [u8], index: species.Index, moth: Bundles) -> Size {
   require room.size >= description_room
 
   var at: Size = 0
@@ -33,7 +34,7 @@ pub inline fn describe(edit room: [u8], index: species.Index, moth: Moth) -> Siz
   (genus, epithet) = names.word_numbers(index)
   genera[genus].put(edit room, edit at)
   epithets[epithet].put(edit room, edit at)
-  for trait in moth.traits { trait_words[Int(trait)].put(edit room, edit at) }
+  for bundle in moth { trait_words[bundle].put(edit room, edit at) }
   room[at] = '\n'
   at + 1
 }
@@ -84,7 +85,7 @@ pub fn false_drop_room(wanted: [Trait]) -> Size { description_room + wanted.size
 pub inline fn describe_false_drop(
   edit room: [u8],
   index: species.Index,
-  moth: Moth,
+  moth: Bundles,
   wanted: [Trait],
 ) -> Size {
   var at = describe(edit room, index, moth)
@@ -95,10 +96,10 @@ pub inline fn describe_false_drop(
   at
 }
 
-inline fn give_verdict(edit room: [u8], moth: Moth, wanted: Trait) -> Size {
+inline fn give_verdict(edit room: [u8], moth: Bundles, wanted: Trait) -> Size {
   var at: Size = 0
   wording = wordings[Int(wanted)]
-  actual = moth.traits[Int(wanted.feature)]
+  actual = bundles.trait_of(moth, wanted.feature)
   if actual == wanted {
     wording.yes.put(edit room, edit at)
     return at

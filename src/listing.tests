@@ -1,3 +1,6 @@
+import ./helpers { bundled }
+import ./species { Moth }
+
 fn plain_description(index: species.Index, moth: Moth) -> Text {
   traits = moth.traits.map(trait => trait.name).join(" ")
   "\n#{index + 1} {names.of_species(index)}\n  {traits}\n"
@@ -5,11 +8,13 @@ fn plain_description(index: species.Index, moth: Moth) -> Text {
 
 fn check_description(index: species.Index, moth: Moth) {
   var room = [u8(0); description_room]
-  size = describe(edit room, index, moth)
+  size = describe(edit room, index, bundled(moth))
   expect room[..size].utf8_lossy() == plain_description(index, moth)
 }
 
-test "any card is described as the plain version does" (index: species.Index, moth: Moth) {
+test "any card is described as the plain version does" (index: species.Index, own: List<Trait>) {
+  var moth = species.invent(index)
+  for trait in own { moth.traits[Int(trait.feature)] = trait }
   check_description(index, moth)
 }
 
@@ -41,7 +46,7 @@ fn joined_names(traits: [Trait]) -> Text { traits.map(trait => trait.name).join(
 
 fn check_false_drop(index: species.Index, moth: Moth, wanted: [Trait]) {
   var room = List.filled(false_drop_room(wanted), u8(0))
-  size = describe_false_drop(edit room, index, moth, wanted)
+  size = describe_false_drop(edit room, index, bundled(moth), wanted)
   expect room[..size].utf8_lossy() == plain_false_drop(index, moth, wanted)
 }
 

@@ -3,6 +3,7 @@
 // moths traits
 import cli
 import io
+import ./bundles
 import ./collection { Collection }
 import ./paging { PageNumber, View }
 import ./report
@@ -60,7 +61,7 @@ fn find(words: [Text], options: Find) {
   io.with_stdout(
     print => report.search(
       species.count,
-      index => species.invent(index),
+      index => bundles.invent(index),
       wanted,
       piles,
       options.view(),

@@ -1,4 +1,5 @@
 // All the text that a user sees. Holes and cards are numbered from 1 here, and from 0 inside.
+import ./bundles { Bundles }
 import ./collection { Pile, Piles }
 import ./listing { hole_number, hole_numbers }
 import ./names
@@ -45,7 +46,7 @@ pub fn card(index: species.Index, moth: Moth) -> Text {
 // Passes the result of a search to `print` a chunk at a time, since a pile can be long.
 pub fn search<E>(
   deck_size: Size,
-  moth_at: fn(Size) -> Moth,
+  moth_at: fn(Size) -> Bundles,
   wanted: [Trait],
   piles: Piles,
   view: View,

@@ -1,4 +1,5 @@
 import ./collection { Collection }
+import ./helpers { bundled }
 
 // Summer notches holes 20, 25, 35 and 59, and so do the stray's other traits.
 const stray = Moth {
@@ -12,7 +13,14 @@ fn searched(moths: List<Moth>, wanted: [Trait], view: View = :page(1)) -> Text {
   var output = List<u8>()
   collection = Collection(moths)
   piles = collection.identify(wanted)
-  search(moths.size, index => moths[index], wanted, piles, view, bytes => output.extend(bytes))
+  search(
+    moths.size,
+    index => bundled(moths[index]),
+    wanted,
+    piles,
+    view,
+    bytes => output.extend(bytes),
+  )
   output.utf8_lossy()
 }
 

@@ -43,7 +43,7 @@ pub fn invent_first(size: Size) -> List<Moth> {
 }
 
 // This is SplitMix64's output for a position in its stream.
-fn hash(position: u64) -> u64 {
+pub fn hash(position: u64) -> u64 {
   var mixed = (position +% 1) *% 0x9e37_79b9_7f4a_7c15
   mixed = (mixed ^ (mixed >> 30)) *% 0xbf58_476d_1ce4_e5b9
   mixed = (mixed ^ (mixed >> 27)) *% 0x94d0_49bb_1331_11eb
