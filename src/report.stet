@@ -53,6 +53,7 @@ pub fn search<E>(
   print: fn([u8]) fails E,
 ) {
   var output = Spool(chunk_size)
+  if view is :everything { output.expect_chunks(listing.false_drop_room(wanted)) }
   output.add(summary(deck_size, wanted, piles), print)
 
   output.add(heading("TRUE MATCHES", piles.matches.size, view), print)

@@ -29,6 +29,12 @@ pub type Spool { buffer: List<u8>, used: Size, chunk_size: Size } where chunk_si
 
 pub fn Spool.new(chunk_size: Size) -> Spool { Spool { buffer: [], used: 0, chunk_size } }
 
+// The buffer grows as it's used, so that a short output touches little memory. For a long one, this
+// saves the copying.
+pub fn Spool.expect_chunks(edit self, max_piece_size: Size) {
+  @buffer.grow_to(@chunk_size + max_piece_size, 0)
+}
+
 // Calls `fill` with `max_size` bytes of room, and keeps as many of them as it returns.
 pub inline fn Spool.add_with<E>(
   edit self,
@@ -36,19 +42,13 @@ pub inline fn Spool.add_with<E>(
   fill: fn(edit [u8]) -> Size,
   print: fn([u8]) fails E,
 ) {
-  if @buffer.size < @used + max_size { @make_room(max_size) }
+  if @buffer.size < @used + max_size { @buffer.grow_to(@used + max_size, 0) }
   @used += fill(edit @buffer[@used..@used + max_size])
   while @used >= @chunk_size {
     print(@buffer[..@chunk_size])
     @used -= @chunk_size
     @buffer.copy_items(@chunk_size, 0, @used)
   }
-}
-
-// The buffer grows only as it's used, so that a single page doesn't touch a whole chunk's memory.
-fn Spool.make_room(edit self, size: Size) {
-  @buffer.reserve(@chunk_size + size - @buffer.size)
-  @buffer.grow_to(@used + size, 0)
 }
 
 pub fn Spool.add<E>(edit self, text: Str, print: fn([u8]) fails E) {
