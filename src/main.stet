@@ -31,8 +31,37 @@ type CardNumber = Int where 1 <= it <= species.count
 Options is cli.Cli { command as "COMMAND" }
 Find is cli.Cli { page as "--page N" }
 
-// The cards are punched when the program is built, so a run only has to read them.
-const exhibit = Collection(species.invent_first(species.count))
+// Reads the command lines that visitors usually type, and leaves the rest to cli, along with every
+// mistake. Setting cli up takes about a twentieth of a search's time.
+fn usual_command(words: [Str]) -> Command? {
+  match words {
+    ["card", number] => :card(try CardNumber.of(try number.parse_digits(10)))
+    ["find", ..] => {
+      end = words.find_where(word => word.starts_with("-")) else words.size
+      if not words[1..end].all(word => Trait.from_name(word) is not none) { return none }
+      :find(try Words.of(words[1..end].map(word => "{word}")), try usual_options(words[end..]))
+    }
+    else => none
+  }
+}
+
+fn usual_options(words: [Str]) -> Find? {
+  match words {
+    [] => Find { page: none, all: false, time: false }
+    ["--all"] => Find { page: none, all: true, time: false }
+    ["--page", number] => Find {
+      page: try PageNumber.of(try number.parse_digits(10)),
+      all: false,
+      time: false,
+    }
+    else => none
+  }
+}
+
+fn read_command() -> Command {
+  arguments = Env.args()
+  usual_command(arguments.map(argument => argument[..])) else cli.read<Options>("moths").command
+}
 
 type UnknownTrait { word: Text }
 
@@ -51,12 +80,15 @@ fn Find.view(self) -> View {
   if @all { :everything } else { :page(@page else 1) }
 }
 
+// The cards are punched when the program is built, so a run only has to read them.
+const exhibit = Collection(species.invent_first(species.count))
+
 fn find(words: [Text], options: Find) {
   wanted = parse_traits(words)
 
-  start = Clock.monotonic()
+  started = if options.time { Clock.monotonic() } else { none }
   piles = exhibit.identify(wanted)
-  if options.time { Log.line("the search took {Clock.monotonic() - start}") }
+  if started is some(start) { Log.line("the search took {Clock.monotonic() - start}") }
 
   io.with_stdout(
     print => report.search(
@@ -81,8 +113,8 @@ fn run(command: Command) {
 }
 
 fn main() -> u8 {
-  options = cli.read<Options>("moths") catch e { return cli.report(e) }
-  run(options.command) catch e {
+  command = read_command() catch e { return cli.report(e) }
+  run(command) catch e {
     return match e {
       UnknownTrait(unknown) =>
         io.report(2, "moths: {unknown.word} isn't a trait (see moths traits)")

@@ -67,3 +67,27 @@ test "find refuses page 0, and a page together with --all" with scenarios {
     expect run_command("find oak --page 2 --all") == CommandResult { exit_code: 2, stderr: refusal }
   })
 }
+
+test "the usual command lines don't need cli" {
+  line = each("card 57859", "find oak", "find oak night --all", "find oak night --page 12")
+  words = line.words().list()
+  expect usual_command(words) == cli.parse<Options>("moths", words).command
+}
+
+test "a command line that's read without cli means the same to cli" {
+  numbers = "0 1 007 +2 -3 1000001 9223372036854775807 9223372036854775808".words().list()
+  choices = numbers + "oak|Oak|purple||-|--|--all|--page|--time|--help".split('|').list()
+  command = each("find", "card", "traits")
+  for first in choices {
+    for second in choices {
+      for third in choices {
+        words = [command, first, second, third]
+        for size in 0..=words.size {
+          if usual_command(words[..size]) is some(usual) {
+            expect usual == cli.parse<Options>("moths", words[..size]).command
+          }
+        }
+      }
+    }
+  }
+}
