@@ -88,7 +88,7 @@ pub inline fn describe_false_drop(
   moth: Bundles,
   wanted: [Trait],
 ) -> Size {
-  var at = describe(edit room, index, moth)
+  var at = describe(edit room[..description_room], index, moth)
   for trait in wanted {
     at += give_verdict(edit room[at..at + verdict_room], moth, trait)
   }

@@ -44,7 +44,7 @@ pub fn card(index: species.Index, moth: Moth) -> Text {
 }
 
 // Passes the result of a search to `print` a chunk at a time, since a pile can be long.
-pub fn search<E>(
+pub simd fn search<E>(
   deck_size: Size,
   moth_at: fn(Size) -> Bundles,
   wanted: [Trait],

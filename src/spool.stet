@@ -2,7 +2,7 @@
 
 // A text that's padded to n bytes, so that copying it takes a move or two and no loop. The last
 // byte has its size.
-pub type Phrase<n> { bytes: [u8; n] }
+pub type Phrase<n> { bytes: [u8; n] } where bytes[n - 1] < n
 
 pub fn Phrase.new<n>(text: Str) -> Phrase<n> {
   require text.size < n
