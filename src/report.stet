@@ -33,12 +33,13 @@ pub fn code_book() -> Text {
 
 // Draws each trait's notches, and below them the card's edge, which has them all.
 pub fn card(index: species.Index, moth: Moth) -> Text {
-  var text = "{card_title(index)}\n\n{ruler()}"
+  var text = blank_sheet()
+  text.add("#{index + 1} {names.of_species(index)}\n\n{ruler}")
   for trait in moth.traits {
-    text.add(edge(trait.name, notches.of_trait(trait), 'V', '.'))
+    draw_edge(edit text, trait.name, notches.of_trait(trait), 'V', '.')
   }
 
-  text.add(edge("the card", moth.notches(), 'V', 'o'))
+  draw_edge(edit text, "the card", moth.notches(), 'V', 'o')
   text.add("\nV is a notch, which lets go of a needle. o is an uncut hole, which hangs on to it.\n")
   text
 }
@@ -107,12 +108,13 @@ fn heading(title: Str, pile_size: Size, view: View) -> Text {
 // Draws the needles, and counts what fell.
 fn summary(deck_size: Size, wanted: [Trait], piles: Piles) -> Text {
   needles = notches.superimpose(wanted)
-  var text = ruler()
+  var text = blank_sheet()
+  text.add(ruler)
   for trait in wanted {
-    text.add(edge(trait.name, notches.of_trait(trait), '|', '.'))
+    draw_edge(edit text, trait.name, notches.of_trait(trait), '|', '.')
   }
 
-  text.add(edge("needles", needles, '|', '.'))
+  draw_edge(edit text, "needles", needles, '|', '.')
 
   fallen_count = piles.matches.size + piles.false_drops.size
   text.add("\n{needles.count_ones()} needles went through {deck_size.with_commas()} cards, ")
@@ -126,20 +128,29 @@ fn summary(deck_size: Size, wanted: [Trait], piles: Piles) -> Text {
   text
 }
 
-fn card_title(index: species.Index) -> Text { "#{index + 1} {names.of_species(index)}" }
-
 // Numbers every eighth hole of the edges that are drawn below it.
-fn ruler() -> Text {
+const ruler = draw_ruler()
+
+fn draw_ruler() -> Text {
   var line = "hole".pad_end(label_width)
   for hole in 0..notches.hole_count by 8 { line.add(hole_number(hole).pad_end(8)) }
   "{line.trim_end()}\n"
 }
 
-fn edge(label: Str, holes: Holes, marked: Char, unmarked: Char) -> Text {
-  var line = label.pad_end(label_width)
+// Returns an empty text that has room for a typical drawing. One that grew bit by bit would touch a
+// new page of memory at each size.
+fn blank_sheet() -> Text {
+  var text = ""
+  text.reserve(1024)
+  text
+}
+
+fn draw_edge(edit text: Text, label: Str, holes: Holes, marked: Char, unmarked: Char) {
+  text.add(label)
+  for _ in label.size..label_width { text.push(' ') }
   for hole in 0..notches.hole_count {
-    line.push_char(if notches.has(holes, hole) { marked } else { unmarked })
+    text.push_char(if notches.has(holes, hole) { marked } else { unmarked })
   }
 
-  "{line}\n"
+  text.push('\n')
 }

@@ -27,7 +27,11 @@ pub inline fn Phrase.put<n>(self, edit room: [u8], edit at: Size) {
 // Prints in chunks of exactly `chunk_size` bytes, but for the last.
 pub type Spool { buffer: List<u8>, used: Size, chunk_size: Size } where chunk_size > 0
 
-pub fn Spool.new(chunk_size: Size) -> Spool { Spool { buffer: [], used: 0, chunk_size } }
+pub fn Spool.new(chunk_size: Size) -> Spool {
+  var buffer = List<u8>()
+  buffer.reserve(16 << 10)  // A page of results fits in this, so it won't have to move.
+  Spool { buffer, used: 0, chunk_size }
+}
 
 // The buffer grows as it's used, so that a short output touches little memory. For a long one, this
 // saves the copying.
