@@ -15,16 +15,33 @@ pub spec fn is_set(words: [u64], position: Int) -> Bool {
     and has_bit(words[position / word_bits], position % word_bits)
 }
 
+pub spec fn is_rising(cards: [Int]) -> Bool {
+  every i in 0..cards.size {
+    every j in i + 1..cards.size { cards[i] < cards[j] }
+  }
+}
+
 pub fn block_count(card_count: Size) -> Size { card_count.ceil_div(block_cards) }
 
 // Returns a bit array with no bit set, padded to a whole number of blocks.
 pub fn empty_array(card_count: Size) -> List<u64> {
+  claim result.size == block_count(card_count) * block_words
+  claim every card: Int { not is_set(result, card) }
+
   List.filled(block_count(card_count) * block_words, u64(0))
+}
+
+pub fn set(edit array: [u64], card: Size) {
+  claim every other: Int {
+    is_set(array, other) == (other == card or is_set(old array, other))
+  }
+
+  array[card / word_bits] |= u64(1) << (card % word_bits)
 }
 
 // Returns a block that has its first `count` bits set, or all of them if it has no more.
 pub inline fn first_bits(count: Size) -> Block {
-  tested claim every position in 0..block_cards { is_set(result, position) == (position < count) }
+  claim every position in 0..block_cards { is_set(result, position) == (position < count) }
 
   var block = [u64.max_value(); block_words]
   if count < block_cards {
@@ -40,7 +57,7 @@ fn low_bits(count: Int) -> u64 {
 
 // Keeps the bits that are also set in block `number` of the array.
 pub inline fn keep_common(edit block: Block, array: [u64], number: Size) {
-  tested claim every position in 0..block_cards {
+  claim every position in 0..block_cards {
     is_set(block, position)
       == (is_set(old block, position) and is_set(array, number * block_cards + position))
   }
@@ -54,7 +71,7 @@ pub inline fn keep_common(edit block: Block, array: [u64], number: Size) {
 }
 
 pub inline fn difference(block: Block, removed: Block) -> Block {
-  tested claim every position in 0..block_cards {
+  claim every position in 0..block_cards {
     is_set(result, position) == (is_set(block, position) and not is_set(removed, position))
   }
 
@@ -64,7 +81,7 @@ pub inline fn difference(block: Block, removed: Block) -> Block {
 }
 
 pub inline fn is_empty(block: Block) -> Bool {
-  tested claim if result {
+  claim if result {
     every position in 0..block_cards { not is_set(block, position) }
   }
 
@@ -83,12 +100,51 @@ pub inline fn count(block: Block) -> Size {
 
 // Adds the card that each set bit stands for, in rising order, given that this is block `number`.
 pub inline fn list_cards(block: Block, number: Size, edit cards: List<Size>) {
+  proved require is_rising(cards), every card in cards { card < number * block_cards }
+  claim is_rising(cards)
+  claim every card: Size {
+    cards.has(card) == ((old cards).has(card) or is_set(block, card - number * block_cards))
+  }
+
   for word, bits in block {
+    invariant is_rising(cards)
+    invariant adds_bits_below(cards, old cards, block, number * block_cards, word * word_bits)
+
     first = number * block_cards + word * word_bits
     var remaining = bits
+    spec var from = 0
     while remaining != 0 {
-      cards.push(first + masks.first_set_bit(remaining))
+      invariant 0 <= from <= word_bits
+      invariant every bit in 0..word_bits {
+        has_bit(remaining, bit) == (bit >= from and has_bit(bits, bit))
+      }
+
+      invariant is_rising(cards)
+      invariant every card in cards { card < first + from }
+      invariant adds_bits_below(
+        cards,
+        old cards,
+        block,
+        number * block_cards,
+        word * word_bits + from,
+      )
+
+      bit = masks.first_set_bit(remaining)
+      cards.push(first + bit)
       remaining = masks.clear_first_set_bit(remaining)
+      spec from = bit + 1
     }
+  }
+}
+
+spec fn adds_bits_below(
+  cards: [Size],
+  earlier: [Size],
+  block: Block,
+  first: Int,
+  end: Int,
+) -> Bool {
+  every card: Size {
+    cards.has(card) == (earlier.has(card) or (card - first < end and is_set(block, card - first)))
   }
 }

@@ -39,17 +39,39 @@ pub fn Collection.new(moths: [Moth]) -> Collection {
 }
 
 fn trait_arrays(moths: [Moth]) -> List<List<u64>> {
-  var by_trait = Trait.all.map(_ => blocks.empty_array(moths.size))
+  claim records(result, moths)
+
+  var by_trait = List.filled_by(Trait.all.size, _ => blocks.empty_array(moths.size))
   for index, moth in moths {
-    for trait in moth.traits {
-      by_trait[Int(trait)][index / word_bits] |= u64(1) << (index % word_bits)
+    invariant by_trait.size == Trait.all.size
+    invariant every trait: Trait {
+      every card in 0..moths.size {
+        is_set(by_trait[Int(trait)], card) == (card < index and moths[card].traits.has(trait))
+      }
     }
+
+    record(edit by_trait, index, moth.traits)
   }
 
   by_trait
 }
 
+fn record(edit by_trait: [List<u64>], index: Size, own: [Trait]) {
+  require by_trait.size == Trait.all.size
+  claim every trait: Trait {
+    every card: Int {
+      is_set(by_trait[Int(trait)], card)
+        == (is_set((old by_trait)[Int(trait)], card) or (card == index and own.has(trait)))
+    }
+  }
+
+  for trait in own { blocks.set(edit by_trait[Int(trait)], index) }
+}
+
 type Search { collection: read Collection, wanted: [Trait], needles: Holes }
+  claim every hole in 0..notches.hole_count {
+    has_bit(@needles, hole) == notches.cuts(@wanted, hole)
+  }
 
 type Kind = matches | false_drops
 
@@ -69,21 +91,38 @@ data Fallen { matches: Block, false_drops: Block }
 
 // Shakes one block of the deck, and reads what's written on its cards only if some of them fell.
 inline fn Search.sort_block(self, number: Size) -> Fallen {
-  tested claim every position in 0..block_cards {
+  claim every position in 0..block_cards {
     card = number * block_cards + position
     is_set(result.matches, position) == @finds(:matches, card)
       and is_set(result.false_drops, position) == @finds(:false_drops, card)
   }
 
   fallen = @collection.deck.shake(number, @needles)
-  var matches = fallen
-  if not blocks.is_empty(fallen) {
-    for trait in @wanted {
-      blocks.keep_common(edit matches, @collection.by_trait[Int(trait)], number)
-    }
+  prove every index, moth in @collection.moths {
+    @collection.deck.falls(index, @needles) == is_notched_for(moth, @wanted)
   }
 
+  // This is why no true match is missed: each needle is for a trait that cut the moth's card there.
+  prove every moth in @collection.moths {
+    if has_all(moth, @wanted) { is_notched_for(moth, @wanted) }
+  }
+
+  var matches = fallen
+  if not blocks.is_empty(fallen) { @collection.keep_matching(edit matches, number, @wanted) }
   Fallen { matches, false_drops: blocks.difference(fallen, matches) }
+}
+
+inline fn Collection.keep_matching(self, edit cards: Block, number: Size, wanted: [Trait]) {
+  claim every position in 0..block_cards {
+    card = number * block_cards + position
+    is_set(cards, position)
+      == (is_set(old cards, position)
+        and every trait in wanted { is_set(@by_trait[Int(trait)], card) })
+  }
+
+  for trait in wanted {
+    blocks.keep_common(edit cards, @by_trait[Int(trait)], number)
+  }
 }
 
 // Most of a pile is never shown, so it keeps only how many cards came from each block. Listing some
@@ -101,6 +140,15 @@ fn Pile.new(search: Search, kind: Kind, take block_sizes: List<u16>) -> Pile {
 
 // Shakes the whole deck, and counts what falls.
 pub simd fn Collection.identify(self, wanted: [Trait]) -> Piles {
+  claim every index, moth in @moths { result.matches.has(index) == has_all(moth, wanted) }
+  claim every index, moth in @moths {
+    result.false_drops.has(index) == (not has_all(moth, wanted) and is_notched_for(moth, wanted))
+  }
+
+  claim every card: Int {
+    if result.matches.has(card) or result.false_drops.has(card) { 0 <= card < @moths.size }
+  }
+
   search = Search { collection: self, wanted, needles: notches.superimpose(wanted) }
   block_count = blocks.block_count(@deck.size)
   var matches = List.filled(block_count, u16(0)), false_drops = List.filled(block_count, u16(0))
@@ -121,8 +169,16 @@ pub simd fn Collection.identify(self, wanted: [Trait]) -> Piles {
 pub simd fn Pile.cards(self, start: Size, end: Size) -> List<Size> {
   require start <= end <= @size
 
+  // Only the pile's own cards are listed, once each and in order.
+  claim every card in result { @has(card) }
+  claim blocks.is_rising(result)
+  tested claim result.size == end - start
+
   var cards = List<Size>(), passed = 0, skipped = 0
   for number, block_size in @block_sizes {
+    invariant blocks.is_rising(cards)
+    invariant every card in cards { @has(card) and card < number * block_cards }
+
     if passed >= end { break }
     passed += block_size
     if passed <= start {

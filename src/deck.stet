@@ -93,7 +93,7 @@ spec fn holds(
 // Returns the cards of block `number` that are notched at every needle, and so fall out.
 pub inline fn Deck.shake(self, number: Size, needles: Holes) -> Block {
   require number < blocks.block_count(@size)
-  tested claim every position in 0..block_cards {
+  claim every position in 0..block_cards {
     card = number * block_cards + position
     is_set(result, position) == (card < @size and @falls(card, needles))
   }
@@ -104,11 +104,38 @@ pub inline fn Deck.shake(self, number: Size, needles: Holes) -> Block {
 }
 
 inline fn keep_notched(edit falling: Block, by_hole: [List<u64>], number: Size, needles: Holes) {
+  claim every position in 0..block_cards {
+    is_set(falling, position)
+      == (is_set(old falling, position)
+        and slips_off(by_hole, number * block_cards + position, needles, hole_count))
+  }
+
   var remaining = needles
+  spec var from = 0
   while remaining != 0 {
-    blocks.keep_common(edit falling, by_hole[masks.first_set_bit(remaining)], number)
+    invariant 0 <= from <= hole_count
+    invariant every bit in 0..hole_count {
+      has_bit(remaining, bit) == (bit >= from and has_bit(needles, bit))
+    }
+
+    invariant every position in 0..block_cards {
+      is_set(falling, position)
+        == (is_set(old falling, position)
+          and slips_off(by_hole, number * block_cards + position, needles, from))
+    }
+
+    hole = masks.first_set_bit(remaining)
+    blocks.keep_common(edit falling, by_hole[hole], number)
     remaining = masks.clear_first_set_bit(remaining)
+    spec from = hole + 1
     if needles.count_ones() > many_needles and blocks.is_empty(falling) { return }
+  }
+}
+
+// Whether the card is notched at every needle below hole `end`.
+spec fn slips_off(by_hole: [List<u64>], card: Int, needles: Holes, end: Int) -> Bool {
+  every hole in 0..end {
+    if has_bit(needles, hole) { hole < by_hole.size and is_set(by_hole[hole], card) }
   }
 }
 
