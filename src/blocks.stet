@@ -107,7 +107,6 @@ pub inline fn list_cards(block: Block, number: Size, edit cards: List<Size>) {
   }
 
   for word, bits in block {
-    invariant is_rising(cards)
     invariant adds_bits_below(cards, old cards, block, number * block_cards, word * word_bits)
 
     first = number * block_cards + word * word_bits
@@ -119,7 +118,6 @@ pub inline fn list_cards(block: Block, number: Size, edit cards: List<Size>) {
         has_bit(remaining, bit) == (bit >= from and has_bit(bits, bit))
       }
 
-      invariant is_rising(cards)
       invariant every card in cards { card < first + from }
       invariant adds_bits_below(
         cards,

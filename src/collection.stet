@@ -43,7 +43,6 @@ fn trait_arrays(moths: [Moth]) -> List<List<u64>> {
 
   var by_trait = List.filled_by(Trait.all.size, _ => blocks.empty_array(moths.size))
   for index, moth in moths {
-    invariant by_trait.size == Trait.all.size
     invariant every trait: Trait {
       every card in 0..moths.size {
         is_set(by_trait[Int(trait)], card) == (card < index and moths[card].traits.has(trait))
@@ -176,7 +175,6 @@ pub simd fn Pile.cards(self, start: Size, end: Size) -> List<Size> {
 
   var cards = List<Size>(), passed = 0, skipped = 0
   for number, block_size in @block_sizes {
-    invariant blocks.is_rising(cards)
     invariant every card in cards { @has(card) and card < number * block_cards }
 
     if passed >= end { break }

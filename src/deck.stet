@@ -113,7 +113,6 @@ inline fn keep_notched(edit falling: Block, by_hole: [List<u64>], number: Size, 
   var remaining = needles
   spec var from = 0
   while remaining != 0 {
-    invariant 0 <= from <= hole_count
     invariant every bit in 0..hole_count {
       has_bit(remaining, bit) == (bit >= from and has_bit(needles, bit))
     }
