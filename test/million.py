@@ -71,6 +71,14 @@ def check_explanation(wanted, own, why):
     assert re.findall(r"(\w+): NO", why) == [trait for trait in wanted if trait not in own]
 
 
+def check_pages(wanted, piles):
+    """A page is found from each block's counts, so it has to agree with the whole list."""
+    last_pages = [max(1, (len(pile) + 4) // 5) for pile in piles]
+    for page in {1, 2} | {number for last in last_pages for number in [last // 2 + 1, last, last + 1]}:
+        shown = re.findall(r"^#(\d+)", moths("find", *wanted, "--page", str(page)).stdout, re.M)
+        assert shown == [str(card[0]) for pile in piles for card in pile[5 * page - 5 : 5 * page]]
+
+
 def check_search(wanted):
     asked, needles = union(trait_bits, wanted), union(hole_bits, wanted)
     right = [number for number, own in enumerate(all_traits, 1) if own & asked == asked]
@@ -83,6 +91,7 @@ def check_search(wanted):
         assert traits == species[number - 1]
     for _, _, traits, why in false_drops:
         check_explanation(wanted, traits.split(), why)
+    check_pages(wanted, [matches, false_drops])
 
 
 check_search(["oak"])
