@@ -3,7 +3,10 @@
 ## Open questions
 None of these blocks anything. Each says what the program does today.
 - **Should the deck be kept in a file?** The spec says how it's stored, and not where. It's invented
-  and punched in memory on each run, the same every time, and no file is read or written.
+  and punched when the program is built, and is part of the program. No other file is read or written.
+- **May a search read anything but the needled holes?** Only they decide which cards fall. To tell
+  true matches from false drops, it then reads a bit array for each trait that was asked for, in the
+  blocks where something fell.
 - **Can a moth have two seasons, or two food plants?** Here it has exactly one trait of each feature.
   Asking for two of one feature is allowed, and then every card that falls is a false drop.
 
