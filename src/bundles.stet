@@ -1,6 +1,5 @@
 // A moth's traits as three numbers, so that listing a card takes three lookups and not eight. The
 // features are split into groups, and a bundle is one trait for each feature of a group.
-import arrays
 import ./species { feature_count }
 import ./traits { Feature, Trait }
 
@@ -29,8 +28,8 @@ pub const all: List<List<Trait>> = groups.flatten()
 // The positions in `all` of a moth's bundles.
 pub type Bundles = [Size; group_count]
 
-const group_sizes: [u16; group_count] = arrays.filled_by(group => u16(groups[group].size))
-const first_bundles: [u16; group_count] = arrays.filled_by(group => u16(group_sizes[..group].sum()))
+const group_sizes = groups.map(group => group.size)
+const first_bundles = List.filled_by(group_count, group => group_sizes[..group].sum())
 
 pub fn traits(bundles: Bundles) -> List<Trait> { bundles.flat_map(bundle => all[bundle]) }
 

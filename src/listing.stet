@@ -1,6 +1,5 @@
 // The entry that a pile has for each card. There can be hundreds of thousands, so they're copied
 // together from phrases that are made when the program is built.
-import arrays
 import ./bundles { Bundles }
 import ./explanation
 import ./names
@@ -68,11 +67,14 @@ data Wording {
 
 const wordings = Trait.all.map(trait => {
   holes = notches.of_trait(trait)
+  var first_lines = [Size(0); notches_per_trait]
+  for needle, hole in notches.list(holes) { first_lines[needle] = line_counts[..hole].sum() }
+
   Wording {
     yes: Phrase<64>("  {trait.name}: yes, which cut holes {hole_numbers(holes)}\n"),
     no: Phrase<32>("  {trait.name}: NO, it has "),
     instead: Phrase<32>("{trait.name} instead, but\n"),
-    first_lines: arrays.filled_by(needle => line_counts[..notches.list(holes)[needle]].sum()),
+    first_lines,
   }
 })
 
