@@ -91,11 +91,31 @@ pub inline fn is_empty(block: Block) -> Bool {
 }
 
 pub inline fn count(block: Block) -> Size {
-  tested claim result == range_list(0, block_cards).count(position => is_set(block, position))
+  claim result == range_list(0, block_cards).count(position => is_set(block, position))
 
   var total = 0
-  for word in 0..block_words { total += block[word].count_ones() }
+  for word in 0..block_words {
+    invariant total == range_list(0, word * word_bits).count(position => is_set(block, position))
+
+    proof count_word(block, word)
+    total += block[word].count_ones()
+  }
+
   total
+}
+
+proof fn count_word(block: Block, word: Int) {
+  require 0 <= word < block_words
+  claim range_list(0, (word + 1) * word_bits).count(position => is_set(block, position))
+    == range_list(0, word * word_bits).count(position => is_set(block, position))
+      + block[word].count_ones()
+
+  prove block[word].count_ones() == range_list(0, word_bits).count(bit => has_bit(block[word], bit))
+  prove every end in 0..=word_bits {
+    range_list(0, word * word_bits + end).count(position => is_set(block, position))
+      == range_list(0, word * word_bits).count(position => is_set(block, position))
+        + range_list(0, end).count(bit => has_bit(block[word], bit))
+  }
 }
 
 // Adds the card that each set bit stands for, in rising order, given that this is block `number`.
