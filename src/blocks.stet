@@ -118,16 +118,17 @@ proof fn count_word(block: Block, word: Int) {
   }
 }
 
+// The cards that a block's set bits below `end` stand for, if its first card is `first`.
+pub spec fn cards_of(block: Block, first: Int, end: Int) -> [Int] {
+  range_list(first, first + end).filter(card => is_set(block, card - first))
+}
+
 // Adds the card that each set bit stands for, in rising order, given that this is block `number`.
 pub inline fn list_cards(block: Block, number: Size, edit cards: List<Size>) {
-  proved require is_rising(cards), every card in cards { card < number * block_cards }
-  claim is_rising(cards)
-  claim every card: Size {
-    cards.has(card) == ((old cards).has(card) or is_set(block, card - number * block_cards))
-  }
+  claim cards == old cards + cards_of(block, number * block_cards, block_cards)
 
   for word, bits in block {
-    invariant adds_bits_below(cards, old cards, block, number * block_cards, word * word_bits)
+    invariant cards == old cards + cards_of(block, number * block_cards, word * word_bits)
 
     first = number * block_cards + word * word_bits
     var remaining = bits
@@ -138,31 +139,28 @@ pub inline fn list_cards(block: Block, number: Size, edit cards: List<Size>) {
         has_bit(remaining, bit) == (bit >= from and has_bit(bits, bit))
       }
 
-      invariant every card in cards { card < first + from }
-      invariant adds_bits_below(
-        cards,
-        old cards,
-        block,
-        number * block_cards,
-        word * word_bits + from,
-      )
+      invariant cards == old cards + cards_of(block, number * block_cards, word * word_bits + from)
 
       bit = masks.first_set_bit(remaining)
+      proof skip_clear(block, number * block_cards, word, from, bit)
       cards.push(first + bit)
       remaining = masks.clear_first_set_bit(remaining)
       spec from = bit + 1
     }
+
+    proof skip_clear(block, number * block_cards, word, from, word_bits)
   }
 }
 
-spec fn adds_bits_below(
-  cards: [Size],
-  earlier: [Size],
-  block: Block,
-  first: Int,
-  end: Int,
-) -> Bool {
-  every card: Size {
-    cards.has(card) == (earlier.has(card) or (card - first < end and is_set(block, card - first)))
+// A run of clear bits adds no cards.
+proof fn skip_clear(block: Block, first: Int, word: Int, from: Int, to: Int) {
+  require 0 <= word < block_words, 0 <= from <= to <= word_bits
+  require every bit in from..to { not has_bit(block[word], bit) }
+  claim cards_of(block, first, word * word_bits + to)
+    == cards_of(block, first, word * word_bits + from)
+
+  prove every end in from..=to {
+    cards_of(block, first, word * word_bits + end)
+      == cards_of(block, first, word * word_bits + from)
   }
 }

@@ -1,4 +1,6 @@
 // The species and their cards, and the search that tells true matches from false drops.
+part proofs/collection
+
 import ./blocks { Block, block_cards, is_set, word_bits }
 import ./deck { Deck }
 import ./notches { Holes }
@@ -85,6 +87,24 @@ spec fn Search.finds(self, kind: Kind, card: Int) -> Bool {
   }
 }
 
+// The cards from `start` up to `end` in the deck that belong in a pile.
+spec fn Search.found(self, kind: Kind, start: Int, end: Int) -> [Int] {
+  range_list(start, end).filter(card => @finds(kind, card))
+}
+
+spec fn Search.found_in_block(self, kind: Kind, number: Int) -> [Int] {
+  @found(kind, number * block_cards, (number + 1) * block_cards)
+}
+
+spec fn Search.found_before_block(self, kind: Kind, number: Int) -> [Int] {
+  @found(kind, 0, number * block_cards)
+}
+
+spec fn Search.are_counts(self, kind: Kind, block_sizes: [u16]) -> Bool {
+  block_sizes.size == blocks.block_count(@collection.deck.size)
+    and every number, size in block_sizes { size == @found_in_block(kind, number).size }
+}
+
 // The cards of one block that fell out.
 data Fallen { matches: Block, false_drops: Block }
 
@@ -127,18 +147,34 @@ inline fn Collection.keep_matching(self, edit cards: Block, number: Size, wanted
 // Most of a pile is never shown, so it keeps only how many cards came from each block. Listing some
 // of its cards shakes their blocks again.
 pub type Pile { search: Search, kind: Kind, block_sizes: List<u16>, pub readonly size: Size }
+  claim @search.are_counts(@kind, @block_sizes)
+  claim @size == @search.found(@kind, 0, @search.collection.moths.size).size
 
 pub spec fn Pile.has(self, card: Int) -> Bool { @search.finds(@kind, card) }
+
+// All of the pile's cards, in order.
+pub spec fn Pile.all(self) -> [Int] {
+  claim result.size == @size
+
+  @search.found(@kind, 0, @search.collection.moths.size)
+}
 
 pub data Piles { matches: Pile, false_drops: Pile }
 
 fn Pile.new(search: Search, kind: Kind, take block_sizes: List<u16>) -> Pile {
+  proved require search.are_counts(kind, block_sizes)
+  claim identical(result.search, search), result.kind == kind
+
+  proof counts_add_up(search, kind, block_sizes, block_sizes.size)
+  proof blocks_cover_the_deck(search, kind)
   size = block_sizes.sum(block_size => Int(block_size))
   Pile { search, kind, block_sizes, size }
 }
 
 // Shakes the whole deck, and counts what falls.
 pub simd fn Collection.identify(self, wanted: [Trait]) -> Piles {
+  claim result.matches.all() == plain_matches(@moths, wanted)
+  claim result.false_drops.all() == plain_false_drops(@moths, wanted)
   claim every index, moth in @moths { result.matches.has(index) == has_all(moth, wanted) }
   claim every index, moth in @moths {
     result.false_drops.has(index) == (not has_all(moth, wanted) and is_notched_for(moth, wanted))
@@ -152,11 +188,19 @@ pub simd fn Collection.identify(self, wanted: [Trait]) -> Piles {
   block_count = blocks.block_count(@deck.size)
   var matches = List.filled(block_count, u16(0)), false_drops = List.filled(block_count, u16(0))
   for number in 0..block_count {
+    invariant every done in 0..number {
+      matches[done] == search.found_in_block(:matches, done).size
+        and false_drops[done] == search.found_in_block(:false_drops, done).size
+    }
+
     fallen = search.sort_block(number)
+    proof block_is_found(search, :matches, number, fallen.matches)
+    proof block_is_found(search, :false_drops, number, fallen.false_drops)
     matches[number] = u16(blocks.count(fallen.matches))
     false_drops[number] = u16(blocks.count(fallen.false_drops))
   }
 
+  proof found_is_plain(search)
   Piles {
     matches: Pile(search, :matches, matches),
     false_drops: Pile(search, :false_drops, false_drops),
@@ -167,30 +211,49 @@ pub simd fn Collection.identify(self, wanted: [Trait]) -> Piles {
 // order.
 pub simd fn Pile.cards(self, start: Size, end: Size) -> List<Size> {
   require start <= end <= @size
+  claim result == @all()[start..end]
 
   // Only the pile's own cards are listed, once each and in order.
   claim every card in result { @has(card) }
   claim blocks.is_rising(result)
-  tested claim result.size == end - start
+  claim result.size == end - start
 
   var cards = List<Size>(), passed = 0, skipped = 0
+  proof blocks_cover_the_deck(@search, @kind)
   for number, block_size in @block_sizes {
-    invariant every card in cards { @has(card) and card < number * block_cards }
+    invariant passed == @search.found_before_block(@kind, number).size
+    invariant 0 <= skipped <= start and skipped <= passed <= @size
+    invariant skipped == passed or passed > start
+    invariant cards == @all()[skipped..passed]
 
     if passed >= end { break }
+    proof block_is_next(@search, @kind, number)
     passed += block_size
     if passed <= start {
       skipped = passed
     } else if block_size > 0 {
       fallen = @search.sort_block(number)
       block = if @kind is :matches { fallen.matches } else { fallen.false_drops }
+      proof block_is_found(@search, @kind, number, block)
       blocks.list_cards(block, number, edit cards)
     }
   }
 
+  proof found_is_rising(@search, @kind, @search.collection.moths.size)
   cards.truncate(end - skipped)
   cards.remove_range(0, start - skipped)
   cards
+}
+
+// What a plain check of every species finds.
+pub spec fn plain_matches(moths: [Moth], wanted: [Trait]) -> [Int] {
+  range_list(0, moths.size).filter(card => has_all(moths[card], wanted))
+}
+
+pub spec fn plain_false_drops(moths: [Moth], wanted: [Trait]) -> [Int] {
+  range_list(0, moths.size).filter(card => {
+    not has_all(moths[card], wanted) and is_notched_for(moths[card], wanted)
+  })
 }
 
 pub spec fn has_all(moth: Moth, wanted: [Trait]) -> Bool {
