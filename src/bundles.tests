@@ -1,3 +1,5 @@
+fn traits(bundles: Bundles) -> List<Trait> { bundles.flat_map(bundle => all[bundle]) }
+
 test "a species' bundles have its traits, in order" (index: species.Index) {
   moth = species.invent(index)
   expect traits(invent(index)) == moth.traits

@@ -8,8 +8,12 @@ pub const feature_count = Feature.all.size
 
 pub type Index = Int where 0 <= it < count
 
-// An invented moth has one trait of each feature, in the order of the features.
 pub data Moth { traits: [Trait; feature_count] }
+
+// Whether it has one trait of each feature, in the order of the features.
+pub spec fn Moth.has_one_of_each(self) -> Bool {
+  every position, trait in @traits { Int(trait.feature) == position }
+}
 
 pub fn Moth.has(self, trait: Trait) -> Bool { @traits.has(trait) }
 
@@ -20,14 +24,41 @@ pub fn Moth.notches(self) -> Holes {
   notches.superimpose(@traits)
 }
 
-const choices: List<List<Trait>> = Feature.all.map(feature => feature.traits())
+pub const choices: List<List<Trait>> = Feature.all.map(feature => feature.traits())
+
+// What's left of a hash when the features before this one have been picked, as a fraction of 2^64.
+pub spec fn fraction_at(hash: u64, feature: Int) -> Int {
+  require 0 <= feature <= feature_count
+  claim 0 <= result < 1 << 64
+
+  if feature == 0 { return Int(hash) }
+  fraction_at(hash, feature - 1) * choices[feature - 1].size % (1 << 64)
+}
+
+// Which of a feature's choices a hash picks.
+pub spec fn pick(hash: u64, feature: Int) -> Int {
+  require 0 <= feature < feature_count
+  claim 0 <= result < choices[feature].size
+
+  fraction_at(hash, feature) * choices[feature].size / (1 << 64)
+}
 
 pub fn invent(index: Index) -> Moth {
+  claim result.has_one_of_each()
+  claim every feature, trait in result.traits {
+    trait == choices[feature][pick(hash(u64(index)), feature)]
+  }
+
   // The hash is a fraction of 2^64. Multiplying it by the number of choices gives a whole part,
   // which picks a trait, and leaves a fraction for the next feature. That takes no division.
   var fraction = hash(u64(index))
   var traits = [Trait.plain; feature_count]
   for feature in 0..feature_count {
+    invariant fraction == fraction_at(hash(u64(index)), feature)
+    invariant every done in 0..feature {
+      traits[done] == choices[done][pick(hash(u64(index)), done)]
+    }
+
     choice_count = u64(choices[feature].size)
     traits[feature] = choices[feature][Int(fraction.mul_high(choice_count))]
     fraction *%= choice_count
@@ -38,6 +69,8 @@ pub fn invent(index: Index) -> Moth {
 
 pub fn invent_first(size: Size) -> List<Moth> {
   require size <= count
+  claim result.size == size
+  claim every index, moth in result { moth == invent(index) }
 
   List.filled_by(size, index => invent(index))
 }
