@@ -1,6 +1,8 @@
 // Why a card fell: which of the moth's own traits cut the notch at each needle.
-import ./bundles { Bundles }
-import ./collection { Collection }
+part proofs/explanation
+
+import ./bundles { Bundles, moth_of }
+import ./collection { Collection, is_notched_for }
 import ./notches { Hole, notches_per_trait }
 import ./species { Moth }
 import ./traits { Trait }
@@ -10,7 +12,9 @@ pub data Cut { hole: Hole, traits: List<Trait> }
 
 // Accounts for each needle that's pushed for the wanted trait. It's the plain version of `blame`.
 pub fn explain(moth: Moth, wanted: Trait) -> List<Cut> {
-  // It has each of the trait's needles, and no other hole.
+  // It has each of the trait's needles, in order, and no other hole.
+  claim result.size == notches_per_trait
+  claim every needle, cut in result { cut.hole == notches.holes_of(wanted)[needle] }
   claim every hole in 0..notches.hole_count {
     (any cut in result { cut.hole == hole }) == has_bit(notches.of_trait(wanted), hole)
   }
@@ -23,7 +27,7 @@ pub fn explain(moth: Moth, wanted: Trait) -> List<Cut> {
     }
   }
 
-  notches.list(notches.of_trait(wanted)).map(hole => Cut { hole, traits: cutters(moth, hole) })
+  notches.holes_of(wanted).map(hole => Cut { hole, traits: cutters(moth, hole) })
 }
 
 fn cutters(moth: Moth, hole: Hole) -> List<Trait> {
@@ -39,12 +43,18 @@ pub proof fn false_drops_are_explained(
 ) {
   require collection.identify(wanted).false_drops.has(index), wanted.has(trait)
   claim every cut in explain(collection.moths[index], trait) { cut.traits.size > 0 }
+
+  prove is_notched_for(collection.moths[index], wanted)
+
+  every_needle_has_a_cutter(collection.moths[index], wanted, trait)
 }
 
-// All the traits that notch a hole.
-pub fn suspects(hole: Hole) -> List<Trait> {
+const suspects_by_hole = List.filled_by(notches.hole_count, hole => {
   Trait.all.filter(trait => notches.has(notches.of_trait(trait), hole))
-}
+})
+
+// All the traits that notch a hole.
+pub fn suspects(hole: Hole) -> [Trait] { suspects_by_hole[hole] }
 
 // Some of a hole's suspects, in which suspect s is bit s.
 pub type Culprits = u16
@@ -60,28 +70,92 @@ fn as_culprit(hole: Hole, trait: Trait) -> Culprits {
 // The culprits at each of a trait's needles, from the lowest hole up.
 pub type Blame = [Culprits; notches_per_trait]
 
+const row_size = bundles.all.size
+
 // A row for each wanted trait has the part of the blame that each bundle takes.
-const shares: List<Blame> = Trait.all.flat_map(wanted => {
-  holes = notches.list(notches.of_trait(wanted))
-  bits = holes.map(hole => Trait.all.map(trait => as_culprit(hole, trait)))
-  bundles.all.map(own => {
-    var share = [Culprits(0); notches_per_trait]
-    for trait in own {
-      for needle in 0..notches_per_trait { share[needle] |= bits[needle][Int(trait)] }
+type Shares { rows: List<Blame> }
+  claim @rows.size == Trait.all.size * row_size
+  claim every at, share in @rows {
+    is_blame(share, bundles.all[at % row_size], Trait.all[at / row_size])
+  }
+
+fn Shares.new() -> Shares {
+  Shares {
+    rows: List.filled_by(Trait.all.size * row_size, at => {
+      share_of(bundles.all[at % row_size], Trait.all[at / row_size])
+    }),
+  }
+}
+
+inline fn Shares.of(self, bundle: Size, wanted: Trait) -> Blame {
+  proved require bundle < row_size
+  claim is_blame(result, bundles.all[bundle], wanted)
+
+  at = Int(wanted) * row_size + bundle
+  prove at % row_size == bundle and Trait.all[at / row_size] == wanted
+  @rows[at]
+}
+
+fn share_of(own: [Trait], wanted: Trait) -> Blame {
+  claim is_blame(result, own, wanted)
+
+  var share = [Culprits(0); notches_per_trait]
+  for needle, hole in notches.holes_of(wanted) {
+    invariant every done in 0..needle {
+      are_culprits(share[done], notches.holes_of(wanted)[done], own)
     }
 
-    share
-  })
-})
+    share[needle] = culprits_among(own, hole)
+  }
 
-const row_size = bundles.all.size
+  share
+}
+
+fn culprits_among(own: [Trait], hole: Hole) -> Culprits {
+  claim are_culprits(result, hole, own)
+
+  proof suspects_fit()
+  var culprits: Culprits = 0
+  for position, suspect in suspects(hole) {
+    invariant every bit in 0..16 {
+      has_bit(culprits, bit) == (bit < position and own.has(suspects(hole)[bit]))
+    }
+
+    if own.has(suspect) { culprits |= u16(1) << position }
+  }
+
+  culprits
+}
+
+const shares = Shares()
 
 // Accounts for all of the wanted trait's needles at once.
 pub inline fn blame(moth: Bundles, wanted: Trait) -> Blame {
+  claim every needle, cut in explain(moth_of(moth), wanted) {
+    name_culprits(cut.hole, result[needle]) == cut.traits
+  }
+
+  claim every needle, hole in notches.holes_of(wanted) { result[needle] < 1 << suspects(hole).size }
+
   var total = [Culprits(0); notches_per_trait]
-  for bundle in moth {
-    share = shares[Int(wanted) * row_size + bundle]
+  spec var blamed: [Trait] = []
+  for group, bundle in moth {
+    invariant blamed == moth[..group].flat_map(done => bundles.all[done])
+    invariant is_blame(total, blamed, wanted)
+
+    share = shares.of(bundle, wanted)
+    spec before = total
     for needle in 0..notches_per_trait { total[needle] |= share[needle] }
+    proof blame_adds_up(before, blamed, share, bundles.all[bundle], total, wanted)
+    spec blamed = blamed + bundles.all[bundle]
+  }
+
+  prove blamed == moth_of(moth).traits
+  prove every needle, hole in notches.holes_of(wanted) {
+    total[needle] < 1 << suspects(hole).size
+      and name_culprits(hole, total[needle]) == cutters(moth_of(moth), hole)
+  } by {
+    culprits_are_the_cutters(total[needle], hole, moth_of(moth))
   }
 
   total

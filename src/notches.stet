@@ -27,6 +27,22 @@ fn draw_code() -> List<Holes> {
 
 pub fn of_trait(trait: Trait) -> Holes { code[Int(trait)] }
 
+const code_holes = code.map(holes => list(holes))
+
+// Returns a trait's holes in rising order.
+pub fn holes_of(trait: Trait) -> [Hole] {
+  claim result.size == notches_per_trait
+  claim every hole in 0..hole_count { result.has(hole) == has_bit(of_trait(trait), hole) }
+  claim every needle in 1..notches_per_trait { result[needle - 1] < result[needle] }
+
+  code_holes[Int(trait)]
+}
+
+// No needle could tell two traits apart if they had the same holes.
+claim every a: Trait {
+  every b: Trait { (of_trait(a) == of_trait(b)) == (a == b) }
+}
+
 pub spec fn cuts(traits: [Trait], hole: Int) -> Bool {
   any trait in traits { has_bit(of_trait(trait), hole) }
 }

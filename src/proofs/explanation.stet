@@ -1,0 +1,122 @@
+// Why the bits that `blame` gathers name the same traits as `explain`, in the same order.
+part of explanation
+
+// Whether the bits are set for just those of the hole's suspects that are among `own`.
+spec fn are_culprits(culprits: Culprits, hole: Hole, own: [Trait]) -> Bool {
+  every bit in 0..16 {
+    has_bit(culprits, bit) == (bit < suspects(hole).size and own.has(suspects(hole)[bit]))
+  }
+}
+
+spec fn is_blame(blame: Blame, own: [Trait], wanted: Trait) -> Bool {
+  every needle in 0..notches_per_trait {
+    are_culprits(blame[needle], notches.holes_of(wanted)[needle], own)
+  }
+}
+
+spec fn is_in_order(traits: [Trait]) -> Bool {
+  every j in 0..traits.size {
+    every i in 0..j { Int(traits[i]) < Int(traits[j]) }
+  }
+}
+
+// A lemma with no parameters is a fact about the tables, which the prover checks for every entry.
+proof fn suspects_fit() {
+  claim every hole in 0..notches.hole_count { suspects(hole).size <= 16 }
+}
+
+proof fn suspects_are_right() {
+  claim every hole in 0..notches.hole_count { is_in_order(suspects(hole)) }
+  claim every hole in 0..notches.hole_count {
+    every trait: Trait {
+      suspects(hole).has(trait) == has_bit(notches.of_trait(trait), hole)
+    }
+  }
+
+  claim every hole in 0..notches.hole_count {
+    every position, suspect in suspects(hole) { as_culprit(hole, suspect) == 1 << position }
+  }
+}
+
+proof fn traits_go_by_feature() {
+  claim every a: Trait {
+    every b: Trait {
+      if Int(a.feature) < Int(b.feature) { Int(a) < Int(b) }
+    }
+  }
+}
+
+proof fn blame_adds_up(
+  a: Blame,
+  some_traits: [Trait],
+  b: Blame,
+  others: [Trait],
+  total: Blame,
+  wanted: Trait,
+) {
+  require is_blame(a, some_traits, wanted), is_blame(b, others, wanted)
+  require every needle in 0..notches_per_trait { total[needle] == a[needle] | b[needle] }
+  claim is_blame(total, some_traits + others, wanted)
+}
+
+proof fn filter_keeps_order(traits: [Trait], keep: fn(Trait) -> Bool) {
+  require is_in_order(traits)
+  claim is_in_order(traits.filter(keep))
+
+  if traits.size > 0 { filter_keeps_order(traits[..traits.size - 1], keep) }
+}
+
+proof fn one_order(a: [Trait], b: [Trait]) {
+  require is_in_order(a), is_in_order(b)
+  require every trait: Trait { a.has(trait) == b.has(trait) }
+  claim a == b
+
+  if a.size > 0 { prove b.has(a[a.size - 1]) }
+  if b.size > 0 { prove a.has(b[b.size - 1]) }
+  if a.size > 0 and b.size > 0 {
+    prove a[a.size - 1] == b[b.size - 1]
+    one_order(a[..a.size - 1], b[..b.size - 1])
+  }
+}
+
+proof fn high_bits_are_clear(culprits: Culprits, count: Int) {
+  require 0 <= count <= 16, every bit in 0..16 { bit < count or not has_bit(culprits, bit) }
+  claim culprits < 1 << count by { cases count }
+}
+
+proof fn culprits_are_the_cutters(culprits: Culprits, hole: Hole, moth: Moth) {
+  require are_culprits(culprits, hole, moth.traits), moth.has_one_of_each()
+  claim culprits < 1 << suspects(hole).size
+  claim name_culprits(hole, culprits) == cutters(moth, hole)
+
+  suspects_fit()
+  suspects_are_right()
+  traits_go_by_feature()
+  prove is_in_order(moth.traits)
+  high_bits_are_clear(culprits, suspects(hole).size)
+  prove every suspect in suspects(hole) {
+    (culprits & as_culprit(hole, suspect) != 0) == moth.traits.has(suspect)
+  }
+
+  filter_keeps_order(suspects(hole), trait => culprits & as_culprit(hole, trait) != 0)
+  filter_keeps_order(moth.traits, trait => notches.has(notches.of_trait(trait), hole))
+  prove every trait: Trait {
+    name_culprits(hole, culprits).has(trait)
+      == (suspects(hole).has(trait) and moth.traits.has(trait))
+  }
+
+  prove every trait: Trait {
+    cutters(moth, hole).has(trait) == (suspects(hole).has(trait) and moth.traits.has(trait))
+  }
+
+  one_order(name_culprits(hole, culprits), cutters(moth, hole))
+}
+
+proof fn every_needle_has_a_cutter(moth: Moth, wanted: [Trait], trait: Trait) {
+  require is_notched_for(moth, wanted), wanted.has(trait)
+  claim every cut in explain(moth, trait) { cut.traits.size > 0 }
+
+  prove every hole in notches.holes_of(trait) { notches.cuts(wanted, hole) }
+  prove every hole in notches.holes_of(trait) { notches.cuts(moth.traits, hole) }
+  prove every hole in notches.holes_of(trait) { cutters(moth, hole).size > 0 }
+}
