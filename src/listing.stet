@@ -1,10 +1,12 @@
 // The entry that a pile has for each card. There can be hundreds of thousands, so they're copied
 // together from phrases that are made when the program is built.
-import ./bundles { Bundles }
+part proofs/listing
+
+import ./bundles { Bundles, moth_of }
 import ./explanation
 import ./names
 import ./notches { Hole, Holes, notches_per_trait }
-import ./species
+import ./species { Moth }
 import ./spool { Phrase }
 import ./traits { Trait }
 
@@ -17,9 +19,17 @@ const trait_words = bundles.all.map(own => Phrase<32>(own.map(trait => " {trait.
 
 pub const description_room = 8 + 4 + 16 + 16 + 32 * bundles.group_count + 1
 
+// What `describe` has to write.
+pub spec fn description(index: species.Index, moth: Moth) -> [u8] {
+  "\n#{index + 1} {names.of_species(index)}\n ".bytes + spelled(moth.traits) + "\n".bytes
+}
+
+spec fn spelled(traits: [Trait]) -> [u8] { traits.flat_map(trait => " {trait.name}".bytes) }
+
 // Writes a card's number, name and traits, and returns their size.
 pub inline fn describe(edit room: [u8], index: species.Index, moth: Bundles) -> Size {
   require room.size >= description_room
+  claim result <= description_room and room[..result] == description(index, moth_of(moth))
 
   var at: Size = 0
   number = index + 1
@@ -30,10 +40,24 @@ pub inline fn describe(edit room: [u8], index: species.Index, moth: Bundles) -> 
     number_ends[number % 1000].put(edit room, edit at)
   }
 
+  proof number_is_right(number)
+  prove room[..at] == "\n#{number}".bytes
+
   (genus, epithet) = names.word_numbers(index)
   genera[genus].put(edit room, edit at)
   epithets[epithet].put(edit room, edit at)
-  for bundle in moth { trait_words[bundle].put(edit room, edit at) }
+  proof name_is_right(index)
+  spec heading = "\n#{number} {names.of_species(index)}\n ".bytes
+  prove room[..at] == heading
+
+  for group, bundle in moth {
+    invariant at <= 44 + 32 * group
+    invariant room[..at] == heading + moth[..group].flat_map(done => trait_words[done].text())
+
+    trait_words[bundle].put(edit room, edit at)
+  }
+
+  proof trait_words_are_right(moth)
   room[at] = '\n'
   at + 1
 }

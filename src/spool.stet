@@ -4,8 +4,11 @@
 // byte has its size.
 pub type Phrase<n> { bytes: [u8; n] } where bytes[n - 1] < n
 
+pub spec fn Phrase.text<n>(self) -> [u8] { @bytes[..@bytes[n - 1]] }
+
 pub fn Phrase.new<n>(text: Str) -> Phrase<n> {
   require text.size < n
+  claim result.text() == text.bytes
 
   var bytes = [u8(0); n]
   bytes[..text.size].copy_from(text.bytes)
@@ -18,6 +21,9 @@ const eager_bytes = 64
 
 // Writes the phrase at `at`, and moves `at` past it. It may overwrite up to n bytes.
 pub inline fn Phrase.put<n>(self, edit room: [u8], edit at: Size) {
+  claim at == old at + @text().size, at < old at + n
+  claim at <= room.size and room[..at] == (old room)[..old at] + @text()
+
   size = @bytes[n - 1]
   room[at..at + min(n, eager_bytes)].copy_from(@bytes[..min(n, eager_bytes)])
   if n > eager_bytes and size > eager_bytes { room[at..at + n].copy_from(@bytes) }

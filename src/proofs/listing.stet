@@ -1,0 +1,50 @@
+// Why the ready-made phrases add up to the plain text. A lemma with no parameters is a fact about
+// the tables, which the prover checks for every entry.
+part of listing
+
+proof fn number_phrases_are_right() {
+  claim every n in 0..=species.count / 1000 { number_starts[n].text() == "\n#{n}".bytes }
+  claim every n in 0..1000 {
+    number_ends[n].text() == [u8('0' + n / 100), u8('0' + n / 10 % 10), u8('0' + n % 10)]
+  }
+}
+
+proof fn number_is_right(number: Int) {
+  require 1 <= number <= species.count
+  claim "\n#{number}".bytes
+    == if number < 1000 {
+      number_starts[number].text()
+    } else {
+      number_starts[number / 1000].text() + number_ends[number % 1000].text()
+    }
+
+  number_phrases_are_right()
+  if number >= 1000 {
+    prove decimal(number) == decimal(number / 10) + [u8('0' + number % 10)]
+    prove decimal(number / 10) == decimal(number / 100) + [u8('0' + number / 10 % 10)]
+    prove decimal(number / 100) == decimal(number / 1000) + [u8('0' + number / 100 % 10)]
+  }
+}
+
+proof fn name_phrases_are_right() {
+  claim every n in 0..names.word_count { genera[n].text() == " {names.genus(n)} ".bytes }
+  claim every n in 0..names.word_count { epithets[n].text() == "{names.epithet(n)}\n ".bytes }
+}
+
+proof fn name_is_right(index: species.Index) {
+  (genus, epithet) = (names.word_numbers(index).0, names.word_numbers(index).1)
+  claim genera[genus].text() + epithets[epithet].text() == " {names.of_species(index)}\n ".bytes
+
+  name_phrases_are_right()
+}
+
+proof fn bundle_phrases_are_right() {
+  claim every bundle, own in bundles.all { trait_words[bundle].text() == spelled(own) }
+}
+
+proof fn trait_words_are_right(moth: Bundles) {
+  claim moth.flat_map(bundle => trait_words[bundle].text()) == spelled(moth_of(moth).traits)
+
+  bundle_phrases_are_right()
+  prove moth == [moth[0], moth[1], moth[2]]
+}
