@@ -59,12 +59,34 @@ pub fn suspects(hole: Hole) -> [Trait] { suspects_by_hole[hole] }
 // Some of a hole's suspects, in which suspect s is bit s.
 pub type Culprits = u16
 
-pub fn name_culprits(hole: Hole, culprits: Culprits) -> List<Trait> {
-  suspects(hole).filter(trait => culprits & as_culprit(hole, trait) != 0)
+// How many different sets of culprits a hole has.
+pub fn culprit_sets(hole: Hole) -> Size {
+  claim result == 1 << suspects(hole).size, result <= 1 << 16
+
+  proof suspects_fit()
+  1 << suspects(hole).size
 }
 
-fn as_culprit(hole: Hole, trait: Trait) -> Culprits {
-  if suspects(hole).find(trait) is some(position) { u16(1) << position } else { 0 }
+pub spec fn culprit_list(hole: Hole, culprits: Culprits) -> [Trait] {
+  picked(suspects(hole), culprits)
+}
+
+spec fn picked(traits: [Trait], bits: u64) -> [Trait] {
+  last = traits.last() else return []
+  picked(traits[..traits.size - 1], bits) + if has_bit(bits, traits.size - 1) { [last] } else { [] }
+}
+
+pub fn name_culprits(hole: Hole, culprits: Culprits) -> List<Trait> {
+  claim result == culprit_list(hole, culprits)
+
+  var named = List<Trait>()
+  for position, suspect in suspects(hole) {
+    invariant named == picked(suspects(hole)[..position], culprits)
+
+    if (culprits >> position) & 1 == 1 { named.push(suspect) }
+  }
+
+  named
 }
 
 // The culprits at each of a trait's needles, from the lowest hole up.
@@ -132,10 +154,10 @@ const shares = Shares()
 // Accounts for all of the wanted trait's needles at once.
 pub inline fn blame(moth: Bundles, wanted: Trait) -> Blame {
   claim every needle, cut in explain(moth_of(moth), wanted) {
-    name_culprits(cut.hole, result[needle]) == cut.traits
+    culprit_list(cut.hole, result[needle]) == cut.traits
   }
 
-  claim every needle, hole in notches.holes_of(wanted) { result[needle] < 1 << suspects(hole).size }
+  claim every needle, hole in notches.holes_of(wanted) { result[needle] < culprit_sets(hole) }
 
   var total = [Culprits(0); notches_per_trait]
   spec var blamed: [Trait] = []
@@ -153,7 +175,7 @@ pub inline fn blame(moth: Bundles, wanted: Trait) -> Blame {
   prove blamed == moth_of(moth).traits
   prove every needle, hole in notches.holes_of(wanted) {
     total[needle] < 1 << suspects(hole).size
-      and name_culprits(hole, total[needle]) == cutters(moth_of(moth), hole)
+      and culprit_list(hole, total[needle]) == cutters(moth_of(moth), hole)
   } by {
     culprits_are_the_cutters(total[needle], hole, moth_of(moth))
   }

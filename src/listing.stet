@@ -3,7 +3,7 @@
 part proofs/listing
 
 import ./bundles { Bundles, moth_of }
-import ./explanation
+import ./explanation { Culprits }
 import ./names
 import ./notches { Hole, Holes, notches_per_trait }
 import ./species { Moth }
@@ -68,18 +68,36 @@ pub fn hole_numbers(holes: Holes) -> Text {
   notches.list(holes).map(hole => hole_number(hole)).join(" ")
 }
 
-// Each hole in turn has a line here for every set of culprits, in the order of their bits.
-const cut_lines = List.filled_by(notches.hole_count, hole => lines_for(hole)).flatten()
-const line_counts = List.filled_by(notches.hole_count, hole => lines_for(hole).size)
+const line_counts = List.filled_by(notches.hole_count, hole => explanation.culprit_sets(hole))
+const line_starts = List.filled_by(notches.hole_count + 1, hole => line_counts[..hole].sum())
 
-fn lines_for(hole: Hole) -> List<Phrase<128>> {
-  List.filled_by(1 << explanation.suspects(hole).size, culprits => {
-    trait_names = explanation.name_culprits(hole, u16(culprits)).map(trait => trait.name)
-    Phrase<128>(
-      "    hole {hole_number(hole).pad_start(2)} was cut by {trait_names.join(" and ")}\n"
+// Each hole in turn has a line here for every set of culprits, in the order of their bits.
+type CutLines { phrases: List<Phrase<128>> }
+  claim every hole in 0..notches.hole_count { has_lines_for(@phrases, hole) }
+
+fn CutLines.new() -> CutLines {
+  var phrases = List<Phrase<128>>()
+  for hole in 0..notches.hole_count {
+    invariant phrases.size == line_starts[hole]
+    invariant every done in 0..hole { has_lines_for(phrases, done) }
+
+    proof lines_follow_on()
+    phrases.append(
+      List.filled_by(explanation.culprit_sets(hole), culprits => line_for(hole, u16(culprits)))
     )
-  })
+  }
+
+  CutLines { phrases }
 }
+
+fn line_for(hole: Hole, culprits: Culprits) -> Phrase<128> {
+  claim result.text() == cut_line(hole, explanation.culprit_list(hole, culprits))
+
+  trait_names = explanation.name_culprits(hole, culprits).map(trait => trait.name)
+  Phrase<128>("    hole {hole_number(hole).pad_start(2)} was cut by {trait_names.join(" and ")}\n")
+}
+
+const cut_lines = CutLines()
 
 // What an explanation can say about one trait.
 data Wording {
@@ -92,7 +110,7 @@ data Wording {
 const wordings = Trait.all.map(trait => {
   holes = notches.of_trait(trait)
   var first_lines = [Size(0); notches_per_trait]
-  for needle, hole in notches.list(holes) { first_lines[needle] = line_counts[..hole].sum() }
+  for needle, hole in notches.list(holes) { first_lines[needle] = line_starts[hole] }
 
   Wording {
     yes: Phrase<64>("  {trait.name}: yes, which cut holes {hole_numbers(holes)}\n"),
@@ -106,6 +124,32 @@ const verdict_room = 32 + 32 + 128 * notches_per_trait
 
 pub fn false_drop_room(wanted: [Trait]) -> Size { description_room + wanted.size * verdict_room }
 
+// What `describe_false_drop` has to write.
+pub spec fn false_drop_entry(index: species.Index, moth: Moth, wanted: [Trait]) -> [u8] {
+  description(index, moth) + wanted.flat_map(trait => verdict(moth, trait))
+}
+
+// It says yes just when the moth has the trait. Otherwise it names the moth's own trait of that
+// feature, and gives each line of the plain explanation.
+spec fn verdict(moth: Moth, wanted: Trait) -> [u8] {
+  if moth.traits.has(wanted) { return yes_line(wanted) }
+  actual = moth.traits[Int(wanted.feature)]
+  "  {wanted.name}: NO, it has {actual.name} instead, but\n".bytes
+    + explanation.explain(moth, wanted).flat_map(cut => cut_line(cut.hole, cut.traits))
+}
+
+spec fn yes_line(trait: Trait) -> [u8] {
+  "  {trait.name}: yes, which cut holes".bytes
+    + notches.holes_of(trait).flat_map(hole => " {hole + 1}".bytes)
+    + "\n".bytes
+}
+
+spec fn cut_line(hole: Hole, traits: [Trait]) -> [u8] {
+  "    hole {"{hole + 1}".pad_start(2)} was cut by ".bytes
+    + traits.map(trait => trait.name).join(" and ")
+    + "\n".bytes
+}
+
 // Describes a false drop, accounts for the needles of each wanted trait, and returns the size of it
 // all.
 pub inline fn describe_false_drop(
@@ -114,8 +158,15 @@ pub inline fn describe_false_drop(
   moth: Bundles,
   wanted: [Trait],
 ) -> Size {
+  claim result <= description_room + wanted.size * verdict_room
+  claim result <= room.size and room[..result] == false_drop_entry(index, moth_of(moth), wanted)
+
   var at = describe(edit room[..description_room], index, moth)
-  for trait in wanted {
+  for done, trait in wanted {
+    invariant at <= description_room + done * verdict_room
+    invariant at <= room.size
+      and room[..at] == false_drop_entry(index, moth_of(moth), wanted[..done])
+
     at += give_verdict(edit room[at..at + verdict_room], moth, trait)
   }
 
@@ -123,9 +174,13 @@ pub inline fn describe_false_drop(
 }
 
 inline fn give_verdict(edit room: [u8], moth: Bundles, wanted: Trait) -> Size {
+  claim result <= room.size and room[..result] == verdict(moth_of(moth), wanted)
+
+  proof wording_is_right(wanted)
   var at: Size = 0
   wording = wordings[Int(wanted)]
   actual = bundles.trait_of(moth, wanted.feature)
+  prove (actual == wanted) == moth_of(moth).traits.has(wanted)
   if actual == wanted {
     wording.yes.put(edit room, edit at)
     return at
@@ -133,9 +188,16 @@ inline fn give_verdict(edit room: [u8], moth: Bundles, wanted: Trait) -> Size {
 
   wording.no.put(edit room, edit at)
   wordings[Int(actual)].instead.put(edit room, edit at)
+  proof wording_is_right(actual)
+  spec opening = "  {wanted.name}: NO, it has {actual.name} instead, but\n".bytes
+  spec cuts = explanation.explain(moth_of(moth), wanted)
   blame = explanation.blame(moth, wanted)
   for needle in 0..notches_per_trait {
-    cut_lines[wording.first_lines[needle] + blame[needle]].put(edit room, edit at)
+    invariant at <= 64 + 128 * needle and at <= room.size
+    invariant room[..at] == opening + cuts[..needle].flat_map(cut => cut_line(cut.hole, cut.traits))
+
+    proof cut_line_is_right(cut_lines, wanted, needle, blame[needle])
+    cut_lines.phrases[wording.first_lines[needle] + blame[needle]].put(edit room, edit at)
   }
 
   at

@@ -32,10 +32,6 @@ proof fn suspects_are_right() {
       suspects(hole).has(trait) == has_bit(notches.of_trait(trait), hole)
     }
   }
-
-  claim every hole in 0..notches.hole_count {
-    every position, suspect in suspects(hole) { as_culprit(hole, suspect) == 1 << position }
-  }
 }
 
 proof fn traits_go_by_feature() {
@@ -84,32 +80,44 @@ proof fn high_bits_are_clear(culprits: Culprits, count: Int) {
   claim culprits < 1 << count by { cases count }
 }
 
-proof fn culprits_are_the_cutters(culprits: Culprits, hole: Hole, moth: Moth) {
-  require are_culprits(culprits, hole, moth.traits), moth.has_one_of_each()
-  claim culprits < 1 << suspects(hole).size
-  claim name_culprits(hole, culprits) == cutters(moth, hole)
+proof fn picked_is_a_filter(traits: [Trait], bits: u64, own: [Trait]) {
+  require every position, trait in traits { has_bit(bits, position) == own.has(trait) }
+  claim picked(traits, bits) == traits.filter(trait => own.has(trait))
 
-  suspects_fit()
-  suspects_are_right()
-  traits_go_by_feature()
-  prove is_in_order(moth.traits)
-  high_bits_are_clear(culprits, suspects(hole).size)
-  prove every suspect in suspects(hole) {
-    (culprits & as_culprit(hole, suspect) != 0) == moth.traits.has(suspect)
-  }
+  if traits.size > 0 { picked_is_a_filter(traits[..traits.size - 1], bits, own) }
+}
 
-  filter_keeps_order(suspects(hole), trait => culprits & as_culprit(hole, trait) != 0)
-  filter_keeps_order(moth.traits, trait => notches.has(notches.of_trait(trait), hole))
+// It makes no difference whether the suspects are sifted for the moth's traits, or the other way.
+proof fn cutters_are_suspects(hole: Hole, moth: Moth) {
+  require moth.has_one_of_each()
+  claim suspects(hole).filter(trait => moth.traits.has(trait)) == cutters(moth, hole)
+
+  prove is_in_order(moth.traits) by { traits_go_by_feature() }
+  prove is_in_order(suspects(hole)) by { suspects_are_right() }
   prove every trait: Trait {
-    name_culprits(hole, culprits).has(trait)
-      == (suspects(hole).has(trait) and moth.traits.has(trait))
+    suspects(hole).has(trait) == has_bit(notches.of_trait(trait), hole)
+  } by {
+    suspects_are_right()
   }
 
+  filter_keeps_order(suspects(hole), trait => moth.traits.has(trait))
+  filter_keeps_order(moth.traits, trait => notches.has(notches.of_trait(trait), hole))
   prove every trait: Trait {
     cutters(moth, hole).has(trait) == (suspects(hole).has(trait) and moth.traits.has(trait))
   }
 
-  one_order(name_culprits(hole, culprits), cutters(moth, hole))
+  one_order(suspects(hole).filter(trait => moth.traits.has(trait)), cutters(moth, hole))
+}
+
+proof fn culprits_are_the_cutters(culprits: Culprits, hole: Hole, moth: Moth) {
+  require are_culprits(culprits, hole, moth.traits), moth.has_one_of_each()
+  claim culprits < 1 << suspects(hole).size
+  claim culprit_list(hole, culprits) == cutters(moth, hole)
+
+  suspects_fit()
+  high_bits_are_clear(culprits, suspects(hole).size)
+  picked_is_a_filter(suspects(hole), culprits, moth.traits)
+  cutters_are_suspects(hole, moth)
 }
 
 proof fn every_needle_has_a_cutter(moth: Moth, wanted: [Trait], trait: Trait) {

@@ -48,3 +48,60 @@ proof fn trait_words_are_right(moth: Bundles) {
   bundle_phrases_are_right()
   prove moth == [moth[0], moth[1], moth[2]]
 }
+
+proof fn wordings_are_right() {
+  claim every trait: Trait { wordings[Int(trait)].yes.text() == yes_line(trait) }
+  claim every trait: Trait {
+    wordings[Int(trait)].no.text() == "  {trait.name}: NO, it has ".bytes
+  }
+
+  claim every trait: Trait {
+    wordings[Int(trait)].instead.text() == "{trait.name} instead, but\n".bytes
+  }
+}
+
+proof fn wording_is_right(trait: Trait) {
+  wording = wordings[Int(trait)]
+  claim wording.yes.text() == yes_line(trait)
+  claim wording.no.text() == "  {trait.name}: NO, it has ".bytes
+  claim wording.instead.text() == "{trait.name} instead, but\n".bytes
+
+  wordings_are_right()
+}
+
+proof fn first_lines_are_right() {
+  claim every trait: Trait {
+    every needle, hole in notches.holes_of(trait) {
+      wordings[Int(trait)].first_lines[needle] == line_starts[hole]
+    }
+  }
+}
+
+proof fn lines_follow_on() {
+  claim every hole in 0..notches.hole_count {
+    line_starts[hole + 1] == line_starts[hole] + explanation.culprit_sets(hole)
+  }
+}
+
+spec fn has_lines_for(phrases: [Phrase<128>], hole: Hole) -> Bool {
+  line_starts[hole] + explanation.culprit_sets(hole) <= phrases.size
+    and every culprits in 0..explanation.culprit_sets(hole) {
+      phrases[line_starts[hole] + culprits].text()
+        == cut_line(hole, explanation.culprit_list(hole, u16(culprits)))
+    }
+}
+
+proof fn cut_line_is_right(lines: CutLines, trait: Trait, needle: Int, culprits: Culprits) {
+  require 0 <= needle < notches_per_trait
+
+  hole = notches.holes_of(trait)[needle]
+
+  require culprits < explanation.culprit_sets(hole)
+
+  line = wordings[Int(trait)].first_lines[needle] + culprits
+  claim line < lines.phrases.size
+  claim lines.phrases[line].text() == cut_line(hole, explanation.culprit_list(hole, culprits))
+
+  first_lines_are_right()
+  prove has_lines_for(lines.phrases, hole)
+}
