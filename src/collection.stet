@@ -161,6 +161,12 @@ pub spec fn Pile.all(self) -> [Int] {
 
 pub data Piles { matches: Pile, false_drops: Pile }
 
+// Whether these are the piles that a plain check of the moths would make.
+pub spec fn Piles.answer(self, moths: [Moth], wanted: [Trait]) -> Bool {
+  @matches.all() == plain_matches(moths, wanted)
+    and @false_drops.all() == plain_false_drops(moths, wanted)
+}
+
 fn Pile.new(search: Search, kind: Kind, take block_sizes: List<u16>) -> Pile {
   proved require search.are_counts(kind, block_sizes)
   claim identical(result.search, search), result.kind == kind
@@ -173,8 +179,7 @@ fn Pile.new(search: Search, kind: Kind, take block_sizes: List<u16>) -> Pile {
 
 // Shakes the whole deck, and counts what falls.
 pub simd fn Collection.identify(self, wanted: [Trait]) -> Piles {
-  claim result.matches.all() == plain_matches(@moths, wanted)
-  claim result.false_drops.all() == plain_false_drops(@moths, wanted)
+  claim result.answer(@moths, wanted)
   claim every index, moth in @moths { result.matches.has(index) == has_all(moth, wanted) }
   claim every index, moth in @moths {
     result.false_drops.has(index) == (not has_all(moth, wanted) and is_notched_for(moth, wanted))

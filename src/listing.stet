@@ -122,10 +122,10 @@ const wordings = Trait.all.map(trait => {
 
 const verdict_room = 32 + 32 + 128 * notches_per_trait
 
-pub fn false_drop_room(wanted: [Trait]) -> Size { description_room + wanted.size * verdict_room }
+pub fn entry_room(wanted: [Trait]) -> Size { description_room + wanted.size * verdict_room }
 
-// What `describe_false_drop` has to write.
-pub spec fn false_drop_entry(index: species.Index, moth: Moth, wanted: [Trait]) -> [u8] {
+// What `write_entry` has to write.
+pub spec fn entry(index: species.Index, moth: Moth, wanted: [Trait]) -> [u8] {
   description(index, moth) + wanted.flat_map(trait => verdict(moth, trait))
 }
 
@@ -150,22 +150,21 @@ spec fn cut_line(hole: Hole, traits: [Trait]) -> [u8] {
     + "\n".bytes
 }
 
-// Describes a false drop, accounts for the needles of each wanted trait, and returns the size of it
-// all.
-pub inline fn describe_false_drop(
+// Describes a card, accounts for the needles of each wanted trait, and returns the size of it all.
+// A true match needs no explaining, so it's given no traits.
+pub inline fn write_entry(
   edit room: [u8],
   index: species.Index,
   moth: Bundles,
   wanted: [Trait],
 ) -> Size {
   claim result <= description_room + wanted.size * verdict_room
-  claim result <= room.size and room[..result] == false_drop_entry(index, moth_of(moth), wanted)
+  claim result <= room.size and room[..result] == entry(index, moth_of(moth), wanted)
 
   var at = describe(edit room[..description_room], index, moth)
   for done, trait in wanted {
     invariant at <= description_room + done * verdict_room
-    invariant at <= room.size
-      and room[..at] == false_drop_entry(index, moth_of(moth), wanted[..done])
+    invariant at <= room.size and room[..at] == entry(index, moth_of(moth), wanted[..done])
 
     at += give_verdict(edit room[at..at + verdict_room], moth, trait)
   }

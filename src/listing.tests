@@ -45,8 +45,8 @@ fn plain_false_drop(index: species.Index, moth: Moth, wanted: [Trait]) -> Text {
 fn joined_names(traits: [Trait]) -> Text { traits.map(trait => trait.name).join(" and ") }
 
 fn check_false_drop(index: species.Index, moth: Moth, wanted: [Trait]) {
-  var room = List.filled(false_drop_room(wanted), u8(0))
-  size = describe_false_drop(edit room, index, bundled(moth), wanted)
+  var room = List.filled(entry_room(wanted), u8(0))
+  size = write_entry(edit room, index, bundled(moth), wanted)
   expect room[..size].utf8_lossy() == plain_false_drop(index, moth, wanted)
 }
 

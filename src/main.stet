@@ -80,26 +80,35 @@ fn Find.view(self) -> View {
   if @all { :everything } else { :page(@page else 1) }
 }
 
+// A proof knows a constant this large only by its type, so this one says whose cards it has.
+type Exhibit { collection: Collection }
+  claim @collection.moths.size == species.count
+  claim every index, moth in @collection.moths { moth == species.invent(index) }
+
+fn Exhibit.new() -> Exhibit {
+  Exhibit { collection: Collection(species.invent_first(species.count)) }
+}
+
 // The cards are punched when the program is built, so a run only has to read them.
-const exhibit = Collection(species.invent_first(species.count))
+const exhibit = Exhibit()
 
 fn find(words: [Text], options: Find) {
   wanted = parse_traits(words)
 
   started = if options.time { Clock.monotonic() } else { none }
-  piles = exhibit.identify(wanted)
+  piles = exhibit.collection.identify(wanted)
   if started is some(start) { Log.line("the search took {Clock.monotonic() - start}") }
 
-  io.with_stdout(
-    print => report.search(
-      species.count,
+  io.with_stdout(print => {
+    _ = report.search(
+      exhibit.collection,
       index => bundles.invent(index),
       wanted,
       piles,
       options.view(),
       print,
     )
-  )
+  })
 }
 
 fn run(command: Command) {

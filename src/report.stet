@@ -1,6 +1,6 @@
 // All the text that a user sees. Holes and cards are numbered from 1 here, and from 0 inside.
-import ./bundles { Bundles }
-import ./collection { Pile, Piles }
+import ./bundles { Bundles, moth_of }
+import ./collection { Collection, Pile, Piles, plain_false_drops, plain_matches }
 import ./listing { hole_number, hole_numbers }
 import ./names
 import ./notches { Holes }
@@ -44,69 +44,159 @@ pub fn card(index: species.Index, moth: Moth) -> Text {
   text
 }
 
-// Passes the result of a search to `print` a chunk at a time, since a pile can be long.
+// What a search has to print, going by a plain check of the moths.
+pub spec fn plain_search(moths: [Moth], wanted: [Trait], view: View) -> [u8] {
+  require moths.size <= species.count
+
+  matches = plain_matches(moths, wanted)
+  false_drops = plain_false_drops(moths, wanted)
+  summary(moths.size, wanted, matches.size + false_drops.size).bytes
+    + plain_pile("TRUE MATCHES", moths, matches, [], view)
+    + plain_pile("FALSE DROPS", moths, false_drops, wanted, view)
+    + footer(max(matches.size, false_drops.size), view).bytes
+}
+
+// A heading that has the pile's count, and an entry for each card that's in view.
+spec fn plain_pile(
+  title: Str,
+  moths: [Moth],
+  cards: [Int],
+  explained: [Trait],
+  view: View,
+) -> [u8] {
+  require cards.size <= species.count
+
+  (start, end) = view.span(cards.size)
+  "\n{title}: ".bytes
+    + decimal_with_commas(cards.size)
+    + part_shown(cards.size, view).bytes
+    + "\n".bytes
+    + entries(moths, cards[start..end], explained)
+}
+
+spec fn entries(moths: [Moth], cards: [Int], explained: [Trait]) -> [u8] {
+  cards.flat_map(card => entry_at(moths, card, explained))
+}
+
+spec fn entry_at(moths: [Moth], card: Int, explained: [Trait]) -> [u8] {
+  if not (0 <= card < min(moths.size, species.count)) { return [] }
+  listing.entry(card, moths[card], explained)
+}
+
+// Whether `moth_at` gives the moths that the cards were punched from.
+pub spec fn describes(moth_at: pure fn(species.Index) -> Bundles, moths: [Moth]) -> Bool {
+  moths.size <= species.count and every index, moth in moths { moth_of(moth_at(index)) == moth }
+}
+
+// Passes the result of a search to `print` a chunk at a time, since a pile can be long. It returns
+// the record of all that it passed.
 pub simd fn search<E>(
-  deck_size: Size,
-  moth_at: fn(Size) -> Bundles,
+  collection: Collection,
+  moth_at: pure fn(species.Index) -> Bundles,
   wanted: [Trait],
   piles: Piles,
   view: View,
   print: fn([u8]) fails E,
-) {
+) -> ProofOnly<List<u8>> {
+  proved require describes(moth_at, collection.moths), piles.answer(collection.moths, wanted)
+  claim if succeeds { result == plain_search(collection.moths, wanted, view) }
+
   var output = Spool(chunk_size)
-  if view is :everything { output.expect_chunks(listing.false_drop_room(wanted)) }
-  output.add(summary(deck_size, wanted, piles), print)
-
-  output.add(heading("TRUE MATCHES", piles.matches.size, view), print)
-  each_shown(piles.matches, view, index => {
-    output.add_with(
-      listing.description_room,
-      (edit room) => listing.describe(edit room, index, moth_at(index)),
-      print,
-    )
-  })
-
-  output.add(heading("FALSE DROPS", piles.false_drops.size, view), print)
-  each_shown(piles.false_drops, view, index => {
-    output.add_with(
-      listing.false_drop_room(wanted),
-      (edit room) => listing.describe_false_drop(edit room, index, moth_at(index), wanted),
-      print,
-    )
-  })
-
-  last_page = paging.page_count(max(piles.matches.size, piles.false_drops.size))
-  if view is :page(number) and number < last_page {
-    output.add(
-      "\nPage {number} of {last_page}. For more, use --page {number + 1} or --all.\n",
-      print,
-    )
-  }
-
+  if view is :everything { output.expect_chunks(listing.entry_room(wanted)) }
+  fallen_count = piles.matches.size + piles.false_drops.size
+  output.add(summary(collection.deck.size, wanted, fallen_count), print)
+  add_pile(edit output, "TRUE MATCHES", collection.moths, moth_at, piles.matches, [], view, print)
+  add_pile(
+    edit output,
+    "FALSE DROPS",
+    collection.moths,
+    moth_at,
+    piles.false_drops,
+    wanted,
+    view,
+    print,
+  )
+  output.add(footer(max(piles.matches.size, piles.false_drops.size), view), print)
   output.finish(print)
 }
 
-inline fn each_shown<E>(pile: Pile, view: View, show: fn(Size) fails E) {
+// Each card's entry accounts for the needles of the traits in `explained`.
+inline fn add_pile<E>(
+  edit output: Spool,
+  title: Str,
+  moths: ProofOnly<List<Moth>>,
+  moth_at: pure fn(species.Index) -> Bundles,
+  pile: Pile,
+  explained: [Trait],
+  view: View,
+  print: fn([u8]) fails E,
+) {
+  proved require describes(moth_at, moths), pile.size <= species.count
+  proved require every card in pile.all() { 0 <= card < moths.size }
+  claim if succeeds {
+    output.text() == (old output).text() + plain_pile(title, moths, pile.all(), explained, view)
+  }
+
+  output.add("\n{title}: {pile.size.with_commas()}{part_shown(pile.size, view)}\n", print)
+  spec before = output.text()
   (start, end) = view.span(pile.size)
-  for first in start..end by batch_size {
-    for index in pile.cards(first, min(first + batch_size, end)) { show(index) }
+  var first = start
+  while first < end {
+    invariant start <= first <= end
+    invariant output.text() == before + entries(moths, pile.all()[start..first], explained)
+
+    cards = pile.cards(first, min(first + batch_size, end))
+    for done, card in cards {
+      invariant output.text() == before + entries(moths, pile.all()[start..first + done], explained)
+
+      add_entry(edit output, card, moth_at(card), explained, print)
+    }
+
+    first += cards.size
   }
 }
 
-fn heading(title: Str, pile_size: Size, view: View) -> Text {
-  (start, end) = view.span(pile_size)
-  var text = "\n{title}: {pile_size.with_commas()}"
-  if start == end and pile_size > 0 {
-    text.add(" (the last is on page {paging.page_count(pile_size)})")
-  } else if end - start < pile_size {
-    text.add(" (showing {(start + 1).with_commas()} to {end.with_commas()})")
+inline fn add_entry<E>(
+  edit output: Spool,
+  index: species.Index,
+  moth: Bundles,
+  explained: [Trait],
+  print: fn([u8]) fails E,
+) {
+  claim if succeeds {
+    output.text() == (old output).text() + listing.entry(index, moth_of(moth), explained)
   }
 
-  "{text}\n"
+  output.add_with(
+    listing.entry_room(explained),
+    (edit room) => listing.write_entry(edit room, index, moth, explained),
+    print,
+  )
+}
+
+// Says which of a pile's cards are in view, unless they all are.
+fn part_shown(pile_size: Size, view: View) -> Text {
+  (start, end) = view.span(pile_size)
+  if start == end and pile_size > 0 {
+    " (the last is on page {paging.page_count(pile_size)})"
+  } else if end - start < pile_size {
+    " (showing {(start + 1).with_commas()} to {end.with_commas()})"
+  } else {
+    ""
+  }
+}
+
+fn footer(longer_pile_size: Size, view: View) -> Text {
+  last_page = paging.page_count(longer_pile_size)
+  if view is :page(number) and number < last_page {
+    "\nPage {number} of {last_page}. For more, use --page {number + 1} or --all.\n"
+  } else {
+    ""
+  }
 }
 
 // Draws the needles, and counts what fell.
-fn summary(deck_size: Size, wanted: [Trait], piles: Piles) -> Text {
+fn summary(deck_size: Size, wanted: [Trait], fallen_count: Size) -> Text {
   needles = notches.superimpose(wanted)
   var text = blank_sheet()
   text.add(ruler)
@@ -116,7 +206,6 @@ fn summary(deck_size: Size, wanted: [Trait], piles: Piles) -> Text {
 
   draw_edge(edit text, "needles", needles, '|', '.')
 
-  fallen_count = piles.matches.size + piles.false_drops.size
   text.add("\n{needles.count_ones()} needles went through {deck_size.with_commas()} cards, ")
   text.add("and {fallen_count.with_commas()} fell out.\n")
   for feature in Feature.all {

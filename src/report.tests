@@ -13,8 +13,8 @@ fn searched(moths: List<Moth>, wanted: [Trait], view: View = :page(1)) -> Text {
   var output = List<u8>()
   collection = Collection(moths)
   piles = collection.identify(wanted)
-  search(
-    moths.size,
+  _ = search(
+    collection,
     index => bundled(moths[index]),
     wanted,
     piles,

@@ -31,9 +31,20 @@ pub inline fn Phrase.put<n>(self, edit room: [u8], edit at: Size) {
 }
 
 // Prints in chunks of exactly `chunk_size` bytes, but for the last.
-pub type Spool { buffer: List<u8>, used: Size, chunk_size: Size } where chunk_size > 0
+pub type Spool {
+  buffer: List<u8>,
+  used: Size,
+  chunk_size: Size,
+  printed: ProofOnly<List<u8>> = proof_only([]),
+} where chunk_size > 0
+  claim @used <= @buffer.size
+
+// All that has been added, whether it's been printed or is still waiting.
+pub spec fn Spool.text(self) -> [u8] { @printed + @buffer[..@used] }
 
 pub fn Spool.new(chunk_size: Size) -> Spool {
+  claim result.text() == []
+
   var buffer = List<u8>()
   buffer.reserve(16 << 10)  // A page of results fits in this, so it won't have to move.
   Spool { buffer, used: 0, chunk_size }
@@ -42,6 +53,8 @@ pub fn Spool.new(chunk_size: Size) -> Spool {
 // The buffer grows as it's used, so that a short output touches little memory. For a long one, this
 // saves the copying.
 pub fn Spool.expect_chunks(edit self, max_piece_size: Size) {
+  claim @text() == (old self).text()
+
   @buffer.grow_to(@chunk_size + max_piece_size, 0)
 }
 
@@ -54,18 +67,42 @@ pub inline fn Spool.add_with<E>(
 ) {
   if @buffer.size < @used + max_size { @buffer.grow_to(@used + max_size, 0) }
   @used += fill(edit @buffer[@used..@used + max_size])
+  @print_chunks(print)
+}
+
+inline fn Spool.print_chunks<E>(edit self, print: fn([u8]) fails E) {
+  claim if succeeds { @text() == (old self).text() }
+
   while @used >= @chunk_size {
-    print(@buffer[..@chunk_size])
+    invariant @used <= @buffer.size and @text() == (old self).text()
+
+    send(@buffer[..@chunk_size], edit @printed, print)
     @used -= @chunk_size
     @buffer.copy_items(@chunk_size, 0, @used)
   }
 }
 
+// A claim can't see the calls of `print`, so the proofs go by the record that's kept here. Nothing
+// else may call it.
+inline fn send<E>(bytes: [u8], edit printed: ProofOnly<List<u8>>, print: fn([u8]) fails E) {
+  print(bytes)
+  printed = proof_only(printed + bytes)
+}
+
 pub fn Spool.add<E>(edit self, text: Str, print: fn([u8]) fails E) {
+  claim if succeeds { @text() == (old self).text() + text.bytes }
+
   @add_with(text.size, (edit room) => {
     room.copy_from(text.bytes)
     text.size
   }, print)
 }
 
-pub fn Spool.finish<E>(take self, print: fn([u8]) fails E) { print(@buffer[..@used]) }
+// Prints the rest, and returns the record of all that was printed.
+pub fn Spool.finish<E>(take self, print: fn([u8]) fails E) -> ProofOnly<List<u8>> {
+  claim if succeeds { result == @text() }
+
+  var printed = @printed
+  send(@buffer[..@used], edit printed, print)
+  printed
+}

@@ -4,7 +4,7 @@ test "all that's added is printed, in whole chunks but for the last" (texts: Lis
   for text in texts { spool.add(text, bytes => chunks.push(copy bytes)) }
   expect chunks.all(chunk => chunk.size == chunk_size)
 
-  spool.finish(bytes => chunks.push(copy bytes))
+  _ = spool.finish(bytes => chunks.push(copy bytes))
   expect chunks.flatten() == texts.join("").bytes
 }
 
