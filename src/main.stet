@@ -67,13 +67,30 @@ type UnknownTrait { word: Text }
 
 // A trait that's named twice counts once.
 fn parse_traits(words: [Text]) -> List<Trait> {
+  claim succeeds == every word in words { Trait.from_name(word.lower_ascii()) is not none }
+  claim if succeeds {
+    every trait: Trait { result.has(trait) == is_named(trait, words) }
+  }
+
+  claim if succeeds {
+    result.all_distinct(trait => Int(trait)) and result.size <= Trait.all.size
+  }
+
   var wanted = List<Trait>()
-  for word in words {
+  for done, word in words {
+    invariant wanted.all_distinct(trait => Int(trait))
+    invariant every trait: Trait { wanted.has(trait) == is_named(trait, words[..done]) }
+
     trait = Trait.from_name(word.lower_ascii()) else fail UnknownTrait { word }
     wanted.push_unique(trait)
   }
 
+  proof pigeonhole_in_range(wanted, trait => Int(trait), 0, Trait.all.size)
   wanted
+}
+
+spec fn is_named(trait: Trait, words: [Text]) -> Bool {
+  any word in words { Trait.from_name(word.lower_ascii()) == trait }
 }
 
 fn Find.view(self) -> View {
@@ -93,6 +110,15 @@ fn Exhibit.new() -> Exhibit {
 const exhibit = Exhibit()
 
 fn find(words: [Text], options: Find) {
+  // What's reported is a search of all the species, for just the traits that were named.
+  claim before report.search(collection: searched, wanted: reported, view: view) {
+    searched.moths.size == species.count
+      and view == options.view()
+      and every trait: Trait { reported.has(trait) == is_named(trait, words) }
+  }
+
+  claim if succeeds { report.search called }
+
   wanted = parse_traits(words)
 
   started = if options.time { Clock.monotonic() } else { none }
