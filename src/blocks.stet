@@ -57,6 +57,7 @@ fn low_bits(count: Int) -> u64 {
 
 // Keeps the bits that are also set in block `number` of the array.
 pub inline fn keep_common(edit block: Block, array: [u64], number: Size) {
+  proved require (number + 1) * block_words <= array.size
   claim every position in 0..block_cards {
     is_set(block, position)
       == (is_set(old block, position) and is_set(array, number * block_cards + position))
@@ -125,6 +126,9 @@ pub spec fn cards_of(block: Block, first: Int, end: Int) -> [Int] {
 
 // Adds the card that each set bit stands for, in rising order, given that this is block `number`.
 pub inline fn list_cards(block: Block, number: Size, edit cards: List<Size>) {
+  proved require (number + 1) * block_cards <= 1 << 56
+  claim never panics
+  claim terminates
   claim cards == old cards + cards_of(block, number * block_cards, block_cards)
 
   for word, bits in block {
@@ -140,6 +144,7 @@ pub inline fn list_cards(block: Block, number: Size, edit cards: List<Size>) {
       }
 
       invariant cards == old cards + cards_of(block, number * block_cards, word * word_bits + from)
+      decreases remaining
 
       bit = masks.first_set_bit(remaining)
       proof skip_clear(block, number * block_cards, word, from, bit)

@@ -21,6 +21,9 @@ pub type Collection {
     }
   }
   claim records(@by_trait, @moths)
+  claim every words in @by_trait {
+    words.size == blocks.block_count(@deck.size) * blocks.block_words
+  }
 
 spec fn records(by_trait: [List<u64>], moths: [Moth]) -> Bool {
   by_trait.size == Trait.all.size and every index, moth in moths {
@@ -42,6 +45,9 @@ pub fn Collection.new(moths: [Moth]) -> Collection {
 
 fn trait_arrays(moths: [Moth]) -> List<List<u64>> {
   claim records(result, moths)
+  claim every words in result {
+    words.size == blocks.block_count(moths.size) * blocks.block_words
+  }
 
   var by_trait = List.filled_by(Trait.all.size, _ => blocks.empty_array(moths.size))
   for index, moth in moths {
@@ -110,6 +116,9 @@ data Fallen { matches: Block, false_drops: Block }
 
 // Shakes one block of the deck, and reads what's written on its cards only if some of them fell.
 inline fn Search.sort_block(self, number: Size) -> Fallen {
+  proved require number < blocks.block_count(@collection.deck.size)
+  claim never panics
+  claim terminates
   claim every position in 0..block_cards {
     card = number * block_cards + position
     is_set(result.matches, position) == @finds(:matches, card)
@@ -132,6 +141,7 @@ inline fn Search.sort_block(self, number: Size) -> Fallen {
 }
 
 inline fn Collection.keep_matching(self, edit cards: Block, number: Size, wanted: [Trait]) {
+  proved require number < blocks.block_count(@deck.size)
   claim every position in 0..block_cards {
     card = number * block_cards + position
     is_set(cards, position)
@@ -170,6 +180,7 @@ pub spec fn Piles.answer(self, moths: [Moth], wanted: [Trait]) -> Bool {
 fn Pile.new(search: Search, kind: Kind, take block_sizes: List<u16>) -> Pile {
   proved require search.are_counts(kind, block_sizes)
   claim identical(result.search, search), result.kind == kind
+  claim never panics
 
   proof counts_add_up(search, kind, block_sizes, block_sizes.size)
   proof blocks_cover_the_deck(search, kind)
@@ -179,6 +190,8 @@ fn Pile.new(search: Search, kind: Kind, take block_sizes: List<u16>) -> Pile {
 
 // Shakes the whole deck, and counts what falls.
 pub simd fn Collection.identify(self, wanted: [Trait]) -> Piles {
+  claim never panics
+  claim terminates
   claim result.answer(@moths, wanted)
   claim every index, moth in @moths { result.matches.has(index) == has_all(moth, wanted) }
   claim every index, moth in @moths {
@@ -216,6 +229,8 @@ pub simd fn Collection.identify(self, wanted: [Trait]) -> Piles {
 // order.
 pub simd fn Pile.cards(self, start: Size, end: Size) -> List<Size> {
   require start <= end <= @size
+  claim never panics
+  claim terminates
   claim result == @all()[start..end]
 
   // Only the pile's own cards are listed, once each and in order.

@@ -104,6 +104,10 @@ pub inline fn Deck.shake(self, number: Size, needles: Holes) -> Block {
 }
 
 inline fn keep_notched(edit falling: Block, by_hole: [List<u64>], number: Size, needles: Holes) {
+  proved require by_hole.size == hole_count
+  proved require every words in by_hole { (number + 1) * block_words <= words.size }
+  claim never panics
+  claim terminates
   claim every position in 0..block_cards {
     is_set(falling, position)
       == (is_set(old falling, position)
@@ -122,6 +126,8 @@ inline fn keep_notched(edit falling: Block, by_hole: [List<u64>], number: Size, 
         == (is_set(old falling, position)
           and slips_off(by_hole, number * block_cards + position, needles, from))
     }
+
+    decreases remaining
 
     hole = masks.first_set_bit(remaining)
     blocks.keep_common(edit falling, by_hole[hole], number)

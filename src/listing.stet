@@ -29,6 +29,7 @@ spec fn spelled(traits: [Trait]) -> [u8] { traits.flat_map(trait => " {trait.nam
 // Writes a card's number, name and traits, and returns their size.
 pub inline fn describe(edit room: [u8], index: species.Index, moth: Bundles) -> Size {
   require room.size >= description_room
+  claim never panics
   claim result <= description_room and room[..result] == description(index, moth_of(moth))
 
   var at: Size = 0
@@ -158,6 +159,8 @@ pub inline fn write_entry(
   moth: Bundles,
   wanted: [Trait],
 ) -> Size {
+  proved require room.size >= description_room + wanted.size * verdict_room
+  claim never panics
   claim result <= description_room + wanted.size * verdict_room
   claim result <= room.size and room[..result] == entry(index, moth_of(moth), wanted)
 
@@ -173,6 +176,9 @@ pub inline fn write_entry(
 }
 
 inline fn give_verdict(edit room: [u8], moth: Bundles, wanted: Trait) -> Size {
+  proved require room.size >= verdict_room
+  claim never panics
+  claim result <= verdict_room
   claim result <= room.size and room[..result] == verdict(moth_of(moth), wanted)
 
   proof wording_is_right(wanted)

@@ -148,6 +148,8 @@ fn run(command: Command) {
 }
 
 fn main() -> u8 {
+  claim never panics
+
   command = read_command() catch e { return cli.report(e) }
   run(command) catch e {
     return match e {

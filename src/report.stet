@@ -99,6 +99,8 @@ pub simd fn search<E>(
   print: fn([u8]) fails E,
 ) -> ProofOnly<List<u8>> {
   proved require describes(moth_at, collection.moths), piles.answer(collection.moths, wanted)
+  proved require wanted.size <= Trait.all.size
+  claim never panics
   claim if succeeds { result == plain_search(collection.moths, wanted, view) }
 
   var output = Spool(chunk_size)
@@ -132,6 +134,8 @@ inline fn add_pile<E>(
   print: fn([u8]) fails E,
 ) {
   proved require describes(moth_at, moths), pile.size <= species.count
+  proved require explained.size <= Trait.all.size
+  claim never panics
   proved require every card in pile.all() { 0 <= card < moths.size }
   claim if succeeds {
     output.text() == (old output).text() + plain_pile(title, moths, pile.all(), explained, view)
@@ -144,6 +148,7 @@ inline fn add_pile<E>(
   while first < end {
     invariant start <= first <= end
     invariant output.text() == before + entries(moths, pile.all()[start..first], explained)
+    decreases end - first
 
     cards = pile.cards(first, min(first + batch_size, end))
     for done, card in cards {
@@ -163,6 +168,8 @@ inline fn add_entry<E>(
   explained: [Trait],
   print: fn([u8]) fails E,
 ) {
+  proved require explained.size <= Trait.all.size
+  claim never panics
   claim if succeeds {
     output.text() == (old output).text() + listing.entry(index, moth_of(moth), explained)
   }

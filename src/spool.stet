@@ -75,6 +75,7 @@ inline fn Spool.print_chunks<E>(edit self, print: fn([u8]) fails E) {
 
   while @used >= @chunk_size {
     invariant @used <= @buffer.size and @text() == (old self).text()
+    decreases @used
 
     send(@buffer[..@chunk_size], edit @printed, print)
     @used -= @chunk_size
