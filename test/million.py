@@ -3,6 +3,7 @@
 
 It knows only what the program prints: the code book, and each species' traits.
 """
+import hashlib
 import os
 import re
 import subprocess
@@ -21,13 +22,36 @@ def read_pile(text):
 
 
 def find_all(wanted):
-    _, piles = moths("find", *wanted, "--all").stdout.split("TRUE MATCHES: ")
-    return [read_pile(pile) for pile in piles.split("FALSE DROPS: ")]
+    summary, text = moths("find", *wanted, "--all").stdout.split("TRUE MATCHES: ")
+    piles = [read_pile(pile) for pile in text.split("FALSE DROPS: ")]
+    check_summary(wanted, summary, len(piles[0]) + len(piles[1]))
+    return piles
+
+
+def read_edges(text, mark):
+    """Returns the label of each edge that's drawn, and the holes that are marked on it."""
+    rows = re.findall(r"^(.{12})([.|Vo]{64})$", text, re.M)
+    return [(label.strip(), [hole for hole, c in enumerate(edge, 1) if c == mark]) for label, edge in rows]
+
+
+def holes_of(traits):
+    return sorted({hole for trait in traits for hole in code[trait]})
+
+
+def check_summary(wanted, summary, fallen_count):
+    needles = holes_of(wanted)
+    assert read_edges(summary, "|") == [(trait, code[trait]) for trait in wanted] + [("needles", needles)]
+    assert f"\n{len(needles)} needles went through 1,000,000 cards, and {fallen_count:,} fell out.\n" in summary
 
 
 def read_code_book():
     rows = re.findall(r"^  (\w+) +([\d ]+)$", moths("traits").stdout, re.M)
     return {trait: [int(hole) for hole in holes.split()] for trait, holes in rows}
+
+
+def read_features():
+    sections = [section.splitlines() for section in moths("traits").stdout.split("\n\n")[1:]]
+    return {row.split()[0]: title for title, *rows in sections for row in rows}
 
 
 def read_species():
@@ -36,11 +60,17 @@ def read_species():
     cards = sorted(card for season in seasons for card in find_all([season])[0])
     assert [card[0] for card in cards] == list(range(1, 1_000_001))
     assert len({card[1] for card in cards}) == 1_000_000, "two species share a name"
-    return [card[2] for card in cards]
+    return [card[1] for card in cards], [card[2] for card in cards]
 
 
 code = read_code_book()
-species = read_species()
+features = read_features()
+names, species = read_species()
+
+# An exhibit's labels quote the holes, the names and the traits, so no later build may change any.
+digest = hashlib.sha256(repr((code, names, species)).encode()).hexdigest()
+assert digest == "268a21406496db43e406f8d7fdc3223c1554deabd2b4041fd9c2dcca1361a800", digest
+
 trait_bits = {trait: 1 << position for position, trait in enumerate(code)}
 hole_bits = {trait: sum(1 << hole for hole in holes) for trait, holes in code.items()}
 
@@ -69,6 +99,8 @@ def check_explanation(wanted, own, why):
 
     assert explained == {hole for trait in wanted for hole in code[trait]}
     assert re.findall(r"(\w+): NO", why) == [trait for trait in wanted if trait not in own]
+    for trait, actual in re.findall(r"(\w+): NO, it has (\w+) instead", why):
+        assert actual in own and features[actual] == features[trait]
 
 
 def check_pages(wanted, piles):
@@ -94,6 +126,16 @@ def check_search(wanted):
     check_pages(wanted, [matches, false_drops])
 
 
+def check_card(number):
+    """A card that's drawn is the one that searches list."""
+    text, own = moths("card", str(number)).stdout, species[number - 1].split()
+    assert text.startswith(f"#{number} {names[number - 1]}\n")
+    assert read_edges(text, "V") == [(trait, code[trait]) for trait in own] + [("the card", holes_of(own))]
+
+
+for number in [*range(1, 1_000_000, 9973), 1_000_000]:
+    check_card(number)
+
 check_search(["oak"])
 check_search(["banded", "summer", "oak"])
 check_search(["summer", "winter"])
@@ -101,6 +143,14 @@ check_search(list(code))
 for number in [1, 64, 65, 1_000_000]:
     check_search(species[number - 1].split())
     check_search(species[number - 1].split()[3:7])
+
+# However it's asked, the same question gets the same answer.
+answer = moths("find", "eyed", "green").stdout
+for words in ["eyed green", "EYED Green eyed", "eyed green --time", "--page 1 eyed green"]:
+    assert moths("find", *words.split()).stdout == answer, words
+assert [[card[:3] for card in pile] for pile in find_all(["green", "eyed"])] == [
+    [card[:3] for card in pile] for pile in find_all(["eyed", "green"])
+]
 
 
 def search_ms(trait):
