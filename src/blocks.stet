@@ -163,9 +163,4 @@ proof fn skip_clear(block: Block, first: Int, word: Int, from: Int, to: Int) {
   require every bit in from..to { not has_bit(block[word], bit) }
   claim cards_of(block, first, word * word_bits + to)
     == cards_of(block, first, word * word_bits + from)
-
-  prove every end in from..=to {
-    cards_of(block, first, word * word_bits + end)
-      == cards_of(block, first, word * word_bits + from)
-  }
 }

@@ -56,6 +56,7 @@ pub inline fn invent(index: species.Index) -> Bundles {
   var fraction = species.hash(u64(index))
   var bundles = [Size(0); group_count]
   for group in 0..group_count {
+    // After each group, the fraction is the one that the plain version has at that feature.
     invariant fraction == species.fraction_at(species.hash(u64(index)), group_starts[group])
     invariant every done in 0..group { is_bundle_of(species.invent(index), done, bundles[done]) }
 
@@ -81,9 +82,13 @@ const by_feature = all.map(own => {
 pub inline fn trait_of(bundles: Bundles, feature: Feature) -> Trait {
   claim result == moth_of(bundles).traits[Int(feature)]
 
-  proof traits_are_placed()
-  proof has_features_of(bundles[0], 0)
-  proof has_features_of(bundles[1], 1)
-  proof has_features_of(bundles[2], 2)
+  // Each bundle has its own group's features, and the table has its traits in their places.
+  proof {
+    has_features_of(bundles[0], 0)
+    has_features_of(bundles[1], 1)
+    has_features_of(bundles[2], 2)
+    traits_are_placed()
+  }
+
   by_feature[bundles[feature_groups[Int(feature)]]][Int(feature)]
 }

@@ -212,13 +212,17 @@ pub simd fn Collection.identify(self, wanted: [Trait]) -> Piles {
     }
 
     fallen = search.sort_block(number)
-    proof block_is_found(search, :matches, number, fallen.matches)
-    proof block_is_found(search, :false_drops, number, fallen.false_drops)
+
+    // Each pile has as many cards in this block as it has bits.
+    proof {
+      block_is_found(search, :matches, number, fallen.matches)
+      block_is_found(search, :false_drops, number, fallen.false_drops)
+    }
+
     matches[number] = u16(blocks.count(fallen.matches))
     false_drops[number] = u16(blocks.count(fallen.false_drops))
   }
 
-  proof found_is_plain(search)
   Piles {
     matches: Pile(search, :matches, matches),
     false_drops: Pile(search, :false_drops, false_drops),

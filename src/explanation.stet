@@ -44,8 +44,6 @@ pub proof fn false_drops_are_explained(
   require collection.identify(wanted).false_drops.has(index), wanted.has(trait)
   claim every cut in explain(collection.moths[index], trait) { cut.traits.size > 0 }
 
-  prove is_notched_for(collection.moths[index], wanted)
-
   every_needle_has_a_cutter(collection.moths[index], wanted, trait)
 }
 
@@ -63,7 +61,6 @@ pub type Culprits = u16
 pub fn culprit_sets(hole: Hole) -> Size {
   claim result == 1 << suspects(hole).size, result <= 1 << 16
 
-  proof suspects_fit()
   1 << suspects(hole).size
 }
 
@@ -81,8 +78,6 @@ pub fn name_culprits(hole: Hole, culprits: Culprits) -> List<Trait> {
 
   var named = List<Trait>()
   for position, suspect in suspects(hole) {
-    invariant named == picked(suspects(hole)[..position], culprits)
-
     if (culprits >> position) & 1 == 1 { named.push(suspect) }
   }
 
@@ -122,13 +117,7 @@ fn share_of(own: [Trait], wanted: Trait) -> Blame {
   claim is_blame(result, own, wanted)
 
   var share = [Culprits(0); notches_per_trait]
-  for needle, hole in notches.holes_of(wanted) {
-    invariant every done in 0..needle {
-      are_culprits(share[done], notches.holes_of(wanted)[done], own)
-    }
-
-    share[needle] = culprits_among(own, hole)
-  }
+  for needle, hole in notches.holes_of(wanted) { share[needle] = culprits_among(own, hole) }
 
   share
 }
@@ -136,7 +125,6 @@ fn share_of(own: [Trait], wanted: Trait) -> Blame {
 fn culprits_among(own: [Trait], hole: Hole) -> Culprits {
   claim are_culprits(result, hole, own)
 
-  proof suspects_fit()
   var culprits: Culprits = 0
   for position, suspect in suspects(hole) {
     invariant every bit in 0..16 {
@@ -166,9 +154,7 @@ pub inline fn blame(moth: Bundles, wanted: Trait) -> Blame {
     invariant is_blame(total, blamed, wanted)
 
     share = shares.of(bundle, wanted)
-    spec before = total
     for needle in 0..notches_per_trait { total[needle] |= share[needle] }
-    proof blame_adds_up(before, blamed, share, bundles.all[bundle], total, wanted)
     spec blamed = blamed + bundles.all[bundle]
   }
 

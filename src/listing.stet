@@ -52,7 +52,7 @@ pub inline fn describe(edit room: [u8], index: species.Index, moth: Bundles) -> 
   prove room[..at] == heading
 
   for group, bundle in moth {
-    invariant at <= 44 + 32 * group
+    invariant at <= 8 + 4 + 16 + 16 + 32 * group
     invariant room[..at] == heading + moth[..group].flat_map(done => trait_words[done].text())
 
     trait_words[bundle].put(edit room, edit at)
@@ -82,7 +82,6 @@ fn CutLines.new() -> CutLines {
     invariant phrases.size == line_starts[hole]
     invariant every done in 0..hole { has_lines_for(phrases, done) }
 
-    proof lines_follow_on()
     phrases.append(
       List.filled_by(explanation.culprit_sets(hole), culprits => line_for(hole, u16(culprits)))
     )
@@ -185,6 +184,8 @@ inline fn give_verdict(edit room: [u8], moth: Bundles, wanted: Trait) -> Size {
   var at: Size = 0
   wording = wordings[Int(wanted)]
   actual = bundles.trait_of(moth, wanted.feature)
+
+  // One lookup settles it, because the moth has just one trait of each feature.
   prove (actual == wanted) == moth_of(moth).traits.has(wanted)
   if actual == wanted {
     wording.yes.put(edit room, edit at)
@@ -198,7 +199,7 @@ inline fn give_verdict(edit room: [u8], moth: Bundles, wanted: Trait) -> Size {
   spec cuts = explanation.explain(moth_of(moth), wanted)
   blame = explanation.blame(moth, wanted)
   for needle in 0..notches_per_trait {
-    invariant at <= 64 + 128 * needle and at <= room.size
+    invariant at <= 32 + 32 + 128 * needle and at <= room.size
     invariant room[..at] == opening + cuts[..needle].flat_map(cut => cut_line(cut.hole, cut.traits))
 
     proof cut_line_is_right(cut_lines, wanted, needle, blame[needle])

@@ -74,7 +74,6 @@ inline fn Spool.print_chunks<E>(edit self, print: fn([u8]) fails E) {
   claim if succeeds { @text() == (old self).text() }
 
   while @used >= @chunk_size {
-    invariant @used <= @buffer.size and @text() == (old self).text()
     decreases @used
 
     send(@buffer[..@chunk_size], edit @printed, print)

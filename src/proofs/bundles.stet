@@ -37,10 +37,7 @@ proof fn product_has_the_picks(hash: u64, start: Int, end: Int) {
   claim species.fraction_at(hash, start) * ways(start, end)
     == picks(hash, start, end) * (1 << 64) + species.fraction_at(hash, end)
 
-  if start < end {
-    product_has_the_picks(hash, start, end - 1)
-    cases end
-  }
+  if start < end { product_has_the_picks(hash, start, end - 1) }
 }
 
 proof fn picks_spell_the_traits(index: species.Index, start: Int, end: Int) {
@@ -49,10 +46,7 @@ proof fn picks_spell_the_traits(index: species.Index, start: Int, end: Int) {
   claim spelled(picks(species.hash(u64(index)), start, end), start, end)
     == species.invent(index).traits[start..end]
 
-  if start < end {
-    picks_spell_the_traits(index, start, end - 1)
-    cases end
-  }
+  if start < end { picks_spell_the_traits(index, start, end - 1) }
 }
 
 // A lemma with no parameters is a fact about the tables, which the prover checks for every entry.
@@ -119,5 +113,4 @@ proof fn one_product_picks_a_bundle(index: species.Index, group: Int, fraction: 
   bundles_are_in_order()
   product_has_the_picks(hash, group_starts[group], group_starts[group + 1])
   picks_spell_the_traits(index, group_starts[group], group_starts[group + 1])
-  prove product / (1 << 64) == picks(hash, group_starts[group], group_starts[group + 1])
 }

@@ -11,16 +11,6 @@ proof fn block_is_found(search: Search, kind: Kind, number: Size, block: Block) 
     == search.found_in_block(kind, number)
   claim range_list(0, block_cards).count(position => is_set(block, position))
     == search.found_in_block(kind, number).size
-
-  first = number * block_cards
-  prove every end in 0..=block_cards {
-    blocks.cards_of(block, first, end) == search.found(kind, first, first + end)
-  }
-
-  prove every end in 0..=block_cards {
-    range_list(0, end).count(position => is_set(block, position))
-      == search.found(kind, first, first + end).size
-  }
 }
 
 proof fn found_splits(search: Search, kind: Kind, start: Int, middle: Int, end: Int) {
@@ -60,16 +50,7 @@ proof fn counts_add_up(search: Search, kind: Kind, block_sizes: [u16], end: Int)
   require search.are_counts(kind, block_sizes), 0 <= end <= block_sizes.size
   claim block_sizes[..end].sum(size => Int(size)) == search.found_before_block(kind, end).size
 
-  if end > 0 {
-    counts_add_up(search, kind, block_sizes, end - 1)
-    block_is_next(search, kind, end - 1)
-  }
-}
-
-proof fn found_is_plain(search: Search) {
-  moths = search.collection.moths
-  claim search.found(:matches, 0, moths.size) == plain_matches(moths, search.wanted)
-  claim search.found(:false_drops, 0, moths.size) == plain_false_drops(moths, search.wanted)
+  if end > 0 { counts_add_up(search, kind, block_sizes, end - 1) }
 }
 
 proof fn found_is_rising(search: Search, kind: Kind, end: Int) {

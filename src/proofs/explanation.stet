@@ -20,11 +20,7 @@ spec fn is_in_order(traits: [Trait]) -> Bool {
   }
 }
 
-// A lemma with no parameters is a fact about the tables, which the prover checks for every entry.
-proof fn suspects_fit() {
-  claim every hole in 0..notches.hole_count { suspects(hole).size <= 16 }
-}
-
+// This is a fact about the table, which the prover checks for every entry.
 proof fn suspects_are_right() {
   claim every hole in 0..notches.hole_count { is_in_order(suspects(hole)) }
   claim every hole in 0..notches.hole_count {
@@ -32,27 +28,6 @@ proof fn suspects_are_right() {
       suspects(hole).has(trait) == has_bit(notches.of_trait(trait), hole)
     }
   }
-}
-
-proof fn traits_go_by_feature() {
-  claim every a: Trait {
-    every b: Trait {
-      if Int(a.feature) < Int(b.feature) { Int(a) < Int(b) }
-    }
-  }
-}
-
-proof fn blame_adds_up(
-  a: Blame,
-  some_traits: [Trait],
-  b: Blame,
-  others: [Trait],
-  total: Blame,
-  wanted: Trait,
-) {
-  require is_blame(a, some_traits, wanted), is_blame(b, others, wanted)
-  require every needle in 0..notches_per_trait { total[needle] == a[needle] | b[needle] }
-  claim is_blame(total, some_traits + others, wanted)
 }
 
 proof fn filter_keeps_order(traits: [Trait], keep: fn(Trait) -> Bool) {
@@ -69,15 +44,12 @@ proof fn one_order(a: [Trait], b: [Trait]) {
 
   if a.size > 0 { prove b.has(a[a.size - 1]) }
   if b.size > 0 { prove a.has(b[b.size - 1]) }
-  if a.size > 0 and b.size > 0 {
-    prove a[a.size - 1] == b[b.size - 1]
-    one_order(a[..a.size - 1], b[..b.size - 1])
-  }
+  if a.size > 0 and b.size > 0 { one_order(a[..a.size - 1], b[..b.size - 1]) }
 }
 
 proof fn high_bits_are_clear(culprits: Culprits, count: Int) {
   require 0 <= count <= 16, every bit in 0..16 { bit < count or not has_bit(culprits, bit) }
-  claim culprits < 1 << count by { cases count }
+  claim culprits < 1 << count
 }
 
 proof fn picked_is_a_filter(traits: [Trait], bits: u64, own: [Trait]) {
@@ -92,12 +64,10 @@ proof fn cutters_are_suspects(hole: Hole, moth: Moth) {
   require moth.has_one_of_each()
   claim suspects(hole).filter(trait => moth.traits.has(trait)) == cutters(moth, hole)
 
-  prove is_in_order(moth.traits) by { traits_go_by_feature() }
+  prove is_in_order(moth.traits)
   prove is_in_order(suspects(hole)) by { suspects_are_right() }
   prove every trait: Trait {
     suspects(hole).has(trait) == has_bit(notches.of_trait(trait), hole)
-  } by {
-    suspects_are_right()
   }
 
   filter_keeps_order(suspects(hole), trait => moth.traits.has(trait))
@@ -114,7 +84,6 @@ proof fn culprits_are_the_cutters(culprits: Culprits, hole: Hole, moth: Moth) {
   claim culprits < 1 << suspects(hole).size
   claim culprit_list(hole, culprits) == cutters(moth, hole)
 
-  suspects_fit()
   high_bits_are_clear(culprits, suspects(hole).size)
   picked_is_a_filter(suspects(hole), culprits, moth.traits)
   cutters_are_suspects(hole, moth)

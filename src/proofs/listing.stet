@@ -20,9 +20,10 @@ proof fn number_is_right(number: Int) {
 
   number_phrases_are_right()
   if number >= 1000 {
+    // The last three digits come off one at a time.
     prove decimal(number) == decimal(number / 10) + [u8('0' + number % 10)]
-    prove decimal(number / 10) == decimal(number / 100) + [u8('0' + number / 10 % 10)]
-    prove decimal(number / 100) == decimal(number / 1000) + [u8('0' + number / 100 % 10)]
+      and decimal(number / 10) == decimal(number / 100) + [u8('0' + number / 10 % 10)]
+      and decimal(number / 100) == decimal(number / 1000) + [u8('0' + number / 100 % 10)]
   }
 }
 
@@ -77,12 +78,6 @@ proof fn first_lines_are_right() {
   }
 }
 
-proof fn lines_follow_on() {
-  claim every hole in 0..notches.hole_count {
-    line_starts[hole + 1] == line_starts[hole] + explanation.culprit_sets(hole)
-  }
-}
-
 spec fn has_lines_for(phrases: [Phrase<128>], hole: Hole) -> Bool {
   line_starts[hole] + explanation.culprit_sets(hole) <= phrases.size
     and every culprits in 0..explanation.culprit_sets(hole) {
@@ -103,5 +98,4 @@ proof fn cut_line_is_right(lines: CutLines, trait: Trait, needle: Int, culprits:
   claim lines.phrases[line].text() == cut_line(hole, explanation.culprit_list(hole, culprits))
 
   first_lines_are_right()
-  prove has_lines_for(lines.phrases, hole)
 }
