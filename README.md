@@ -31,6 +31,7 @@ That first search drops 77 true matches and 7 false drops, such as this one:
       birch: yes, which cut holes 18 22 45 57
 
 It exits with 0 even if nothing falls, 2 for a wrong command line, and 3 if it can't write its output.
+If its reader stops early, as `head` does, it ends quietly with 141.
 
 ## Speed
 
@@ -50,29 +51,50 @@ checks that they print the same.
 
 ## What's proved
 
-These hold for any moths and any choice of traits, whenever a search returns. They take each trait's
-holes as given.
+These hold for any choice of traits, and for any page or `--all`. `report.plain_search` says what a
+search has to print, going by a plain check of every species, and `report.search` is proved to
+produce just those bytes, unless writing them fails.
 
-- In each block of the deck, the cards sorted as true matches are exactly the species that have every
-  trait you asked for.
-- In each block, the cards sorted as false drops are exactly the other species whose traits notch
-  every needled hole.
-- A stretch of a pile, such as a page, lists only cards that belong in that pile, once each and in
-  order.
-- Each position in a pile is on exactly one page.
-- The plain version of an explanation, `explain`, covers each needle of a false drop. It names at
-  least one trait for each, and just those that the moth really has and that notch that hole. The
-  program prints a faster version, which is only tested against it.
+- **The piles.** The true matches are exactly the species that have every trait you asked for, so
+  none is missed. The false drops are exactly the other species whose traits notch every needled hole.
+- **Counts and pages.** The count in each pile's heading is exact. A page lists exactly its stretch
+  of the pile, in card order, and each card is on exactly one page. `--all` lists each card once.
+- **The moths.** A card is listed with its own number and name, and with the traits that it was
+  punched from. Each of the million species has one trait of each feature.
+- **Explanations.** For each trait that you asked for, a false drop says "yes" just when the moth has
+  it, and gives that trait's holes. Otherwise it names the trait that the moth has instead, and has a
+  line for each of the four needles. That line names at least one trait, and just those that the moth
+  really has and that notch that hole.
+- **The question.** `find` searches all million species, for just the traits that its words name. It
+  refuses the words just when one of them isn't a trait.
+- **The code.** Each trait notches four holes, and no two traits the same four.
+- **No crashes.** No command line makes the program panic, so no index, range or sum can go wrong.
+  Shaking the deck and finding a stretch of a pile always come to an end.
+
+### Where the proofs stop
+
+- They start once the command line has been read into words and a page number, or `--all`.
+- They end at the bytes that are handed over to be printed. They go by a record of those, which
+  `send` in src/spool.stet keeps as it hands them over. That it's the only way out, and that the bytes
+  reach standard output, is only tested.
+- They take as given which holes each trait notches, which traits a species is dealt, and its name.
+- The drawing and the sentences above the piles, "(showing 1 to 5)" and the line about the next page
+  are proved to be made from the right traits and counts. What they then say is only tested.
+- The proof that nothing panics leaves out running out of memory, and assumes that the runtime's own
+  input and output don't panic. It doesn't cover making the tables, where a panic stops the build.
+
+No rule rests on a check at run time. The program still tests some indexes and ranges as it runs, but
+those tests are proved to pass.
 
 ## What's only tested
 
-- That a pile's count is exact, and that its pages, or `--all`, reach each of its cards once.
-- That the traits and explanations that are printed, which come from tables, are the same as the
-  plain versions'.
-- Reading the command line, and the rest of the text. test/million.py compares what the built program
-  prints with a plain check of all million species, pages and explanations included.
-- That each trait notches four holes, and no two traits the same four.
-- That each species has its own name and one trait of each feature, the same on every run.
-- That a search reads only the needled holes of the deck, and takes milliseconds.
+test/million.py compares what the built program prints with a plain check of all million species,
+pages and explanations included. It and the other tests also cover:
 
-The program isn't proved never to crash. A few indexes and ranges are checked at run time.
+- Reading the command line, and the exit codes.
+- The `card` and `traits` commands, and that they agree with what a search lists.
+- The rest of a search's text, as described above.
+- That each species has its own name.
+- That the same question gets the same answer, in later builds too. test/million.py has a digest of
+  every trait's holes and every species' name and traits.
+- That a search reads only the needled holes of the deck, and takes milliseconds.

@@ -135,8 +135,8 @@ inline fn add_pile<E>(
 ) {
   proved require describes(moth_at, moths), pile.size <= species.count
   proved require explained.size <= Trait.all.size
-  claim never panics
   proved require every card in pile.all() { 0 <= card < moths.size }
+  claim never panics
   claim if succeeds {
     output.text() == (old output).text() + plain_pile(title, moths, pile.all(), explained, view)
   }
