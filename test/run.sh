@@ -28,8 +28,8 @@ expect_text out 'FALSE DROPS: 1,751'
 expect_exit 2 find purple
 expect_text err "purple isn't a trait"
 
-# A list that's cut short mustn't pass for a whole one, whether it's one chunk or many.
-for words in 'traits' 'card 1' 'find oak' 'find oak --all'; do
+# Output that's cut short mustn't pass for whole, or for a crash, whether it's one chunk or many.
+for words in 'traits' 'card 1' 'find oak' 'find oak --all' '--help' 'help' 'find --help'; do
   code=0
   "$PROGRAM" $words > /dev/full 2> err || code=$?
   [ "$code" = 3 ] || { echo "$words: expected exit code 3 on a full disk, but got $code"; exit 1; }
