@@ -150,6 +150,10 @@ fn run(command: Command) {
 fn main() -> u8 {
   claim never panics
 
+  // Output has one way out, which notices if any is lost, and then the exit code says so.
+  claim never uses Stdout except [io.with_stdout]
+  claim (result == 3) == io.with_stdout failed
+
   command = read_command() catch e { return cli.report(e) }
   run(command) catch e {
     return match e {
