@@ -58,9 +58,11 @@ fn usual_options(words: [Str]) -> Find? {
   }
 }
 
+// Fails for a mistake, or if the command line asks for help.
 fn read_command() -> Command {
   arguments = Env.args()
-  usual_command(arguments.map(argument => argument[..])) else cli.read<Options>("moths").command
+  words = arguments.map(argument => argument[..])
+  usual_command(words) else cli.parse<Options>("moths", words).command
 }
 
 type UnknownTrait { word: Text }
@@ -137,7 +139,13 @@ fn find(words: [Text], options: Find) {
   })
 }
 
-fn run(command: Command) {
+fn run() {
+  command = read_command() catch e {
+    if e.reason is not :help { fail e }
+    io.with_stdout(print => for line in e.help { print("{line.unquoted()}\n") })
+    return
+  }
+
   match command {
     :find(words, options) => find(words, options)
     :card(number) => {
@@ -152,11 +160,11 @@ fn main() -> u8 {
 
   // Output has one way out, which notices if any is lost, and then the exit code says so.
   claim never uses Stdout except [io.with_stdout]
-  claim (result == 3) == io.with_stdout failed
+  claim (result == 3) == (io.with_stdout failed)
 
-  command = read_command() catch e { return cli.report(e) }
-  run(command) catch e {
+  run() catch e {
     return match e {
+      cli.Error(mistake) => io.report(2, "moths: {mistake} (see --help)")
       UnknownTrait(unknown) =>
         io.report(2, "moths: {unknown.word} isn't a trait (see moths traits)")
       io.Error(reason) => io.report(3, "moths: the output is incomplete: {reason}")

@@ -16,6 +16,21 @@ test "a run needs a command" with scenarios {
   })
 }
 
+test "a command's help lists its options" with scenarios {
+  expected = """
+    usage: moths find [options] TRAITS...
+    list the cards that fall for these traits, and explain the wrong ones
+      --page N  show page N of each pile, at five cards a page (at least 1)
+      --all     show every card that fell
+      --time    say how long the search took, on standard error
+      -h, --help
+    """
+
+  with_tool(() => {
+    expect run_command("find --help") == CommandResult { stdout: "{expected}\n" }
+  })
+}
+
 test "card draws each trait's notches, and all of them together" with scenarios {
   expected = """
     #1 Nyctophora altifascia
