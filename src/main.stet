@@ -115,11 +115,17 @@ fn find(words: [Text], options: Find) {
   // What's reported is a search of all the species, for just the traits that were named.
   claim before report.search(collection: searched, wanted: reported, view: view) {
     searched.moths.size == species.count
-      and view == options.view()
+      and (view is :everything) == options.all
+      and (options.all or view == :page(options.page else 1))
       and every trait: Trait { reported.has(trait) == is_named(trait, words) }
   }
 
-  claim if succeeds { report.search called }
+  claim if succeeds { report.search returned _ }
+  claim report.search.calls.size <= 1
+
+  // The words are refused just when one of them isn't a trait.
+  claim (fails UnknownTrait { .. })
+    == any word in words { Trait.from_name(word.lower_ascii()) is none }
 
   wanted = parse_traits(words)
 
@@ -140,6 +146,18 @@ fn find(words: [Text], options: Find) {
 }
 
 fn run() {
+  // The command that was read is the one that's carried out.
+  claim before find(words, options) {
+    any read_command returned command { command == :find(words, options) }
+  }
+
+  claim before report.card(index, moth) {
+    moth == species.invent(index)
+      and any read_command returned command { command == :card(index + 1) }
+  }
+
+  claim every read_command returned command { (command is :find(_, _)) == (find called) }
+
   command = read_command() catch e {
     if e.reason is not :help { fail e }
     io.with_stdout(print => for line in e.help { print("{line.unquoted()}\n") })
@@ -161,6 +179,9 @@ fn main() -> u8 {
   // Output has one way out, which notices if any is lost, and then the exit code says so.
   claim never uses Stdout except [io.with_stdout]
   claim (result == 3) == (io.with_stdout failed)
+
+  // A word that isn't a trait counts as a wrong command line.
+  claim if parse_traits failed { result == 2 }
 
   run() catch e {
     return match e {
