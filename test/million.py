@@ -43,6 +43,10 @@ def check_summary(wanted, summary, fallen_count):
     assert read_edges(summary, "|") == [(trait, code[trait]) for trait in wanted] + [("needles", needles)]
     assert f"\n{len(needles)} needles went through 1,000,000 cards, and {fallen_count:,} fell out.\n" in summary
 
+    asked = [features[trait] for trait in wanted]
+    clashes = [feature for feature in dict.fromkeys(features.values()) if asked.count(feature) > 1]
+    assert re.findall(r"No moth has more than one (.*), so none", summary) == clashes
+
 
 def read_code_book():
     rows = re.findall(r"^  (\w+) +([\d ]+)$", moths("traits").stdout, re.M)
@@ -103,12 +107,31 @@ def check_explanation(wanted, own, why):
         assert actual in own and features[actual] == features[trait]
 
 
+def last_page(pile):
+    return max(1, (len(pile) + 4) // 5)
+
+
+def heading(pile, page):
+    shown = range(1, len(pile) + 1)[5 * page - 5 : 5 * page]
+    if len(shown) == len(pile):
+        return f"{len(pile):,}"
+    if not shown:
+        return f"{len(pile):,} (the last is on page {last_page(pile)})"
+    return f"{len(pile):,} (showing {shown[0]:,} to {shown[-1]:,})"
+
+
 def check_pages(wanted, piles):
     """A page is found from each block's counts, so it has to agree with the whole list."""
-    last_pages = [max(1, (len(pile) + 4) // 5) for pile in piles]
+    last_pages = [last_page(pile) for pile in piles]
     for page in {1, 2} | {number for last in last_pages for number in [last // 2 + 1, last, last + 1]}:
-        shown = re.findall(r"^#(\d+)", moths("find", *wanted, "--page", str(page)).stdout, re.M)
+        text = moths("find", *wanted, "--page", str(page)).stdout
+        shown = re.findall(r"^#(\d+)", text, re.M)
         assert shown == [str(card[0]) for pile in piles for card in pile[5 * page - 5 : 5 * page]]
+
+        headings = re.findall(r"^(?:TRUE MATCHES|FALSE DROPS): (.*)", text, re.M)
+        assert headings == [heading(pile, page) for pile in piles]
+        more = f"Page {page} of {max(last_pages)}. For more, use --page {page + 1} or --all."
+        assert re.findall(r"^Page .*", text, re.M) == ([more] if page < max(last_pages) else [])
 
 
 def check_search(wanted):
