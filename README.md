@@ -65,8 +65,11 @@ produce just those bytes, unless writing them fails.
   it, and gives that trait's holes. Otherwise it names the trait that the moth has instead, and has a
   line for each of the four needles. That line names at least one trait, and just those that the moth
   really has and that notch that hole.
-- **The question.** `find` searches all million species, for just the traits that its words name. It
-  refuses the words just when one of them isn't a trait.
+- **The question.** `find` searches all million species, for just the traits that its words name, and
+  shows the page that you asked for. It refuses the words just when one of them isn't a trait, and
+  then exits with 2. `card` picks the moth that has the number you gave.
+- **Lost output.** All output, help included, goes through one writer. If that reports a failure, the
+  program exits with 3, and it gives 3 for nothing else.
 - **The code.** Each trait notches four holes, and no two traits the same four.
 - **No crashes.** No command line makes the program panic, so no index, range or sum can go wrong.
   Shaking the deck and finding a stretch of a pile always come to an end.
@@ -91,10 +94,12 @@ those tests are proved to pass.
 test/million.py compares what the built program prints with a plain check of all million species,
 pages and explanations included. It and the other tests also cover:
 
-- Reading the command line, and the exit codes.
-- The `card` and `traits` commands, and that they agree with what a search lists.
+- Reading the command line, the help, and the other exit codes.
+- What `card` and `traits` print, and that it agrees with what a search lists.
 - The rest of a search's text, as described above.
 - That each species has its own name.
 - That the same question gets the same answer, in later builds too. test/million.py has a digest of
   every trait's holes and every species' name and traits.
-- That a search reads only the needled holes of the deck, and takes milliseconds.
+- That a search takes milliseconds.
+- That the loop which pushes the needles reads only their holes. No other part of a search reads the
+  deck's holes, but no test or proof would notice if one began to.
