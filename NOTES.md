@@ -1,29 +1,36 @@
 # Notes
 
 ## Open questions
-None of these blocks anything. Each says what the program does today.
-- **Should the deck be kept in a file?** The spec says how it's stored, and not where. It's invented
-  and punched when the program is built, and is part of the program. No other file is read or written.
-- **May a search read anything but the needled holes?** Only they decide which cards fall. To tell
-  true matches from false drops, it then reads a bit array for each trait that was asked for, in the
-  blocks where something fell.
-- **Can a moth have two seasons, or two food plants?** Here it has exactly one trait of each feature.
-  Asking for two of one feature is allowed, and then every card that falls is a false drop.
+None.
 
 ## Rules that must always hold
-1. A species that has all the traits I asked for always falls out.
+1. A species that has a trait of every observation always falls out, once.
 2. Once the false drops are set aside, I'm left with just what a plain check of every species finds.
-3. A card falls exactly when it's notched at every needle, so no false drop is hidden or made up.
-4. A false drop's explanation accounts for every needle, and only with traits that the moth really
-   has and that really notch that hole.
+3. A card falls exactly when, for every observation, it's notched at all four holes of at least one
+   of its traits. So no false drop is hidden or made up.
+4. A false drop's explanation has a verdict for every trait that I named, and each is true of its
+   card. A blamed trait is the moth's own and cuts that hole, and a hole that it hung on is uncut.
 5. However long a pile is, its count is exact, and I can get to every card in it, once.
 6. The same question always gets the same answer, so an exhibit's labels stay true.
+7. Each step's counts are exactly those of a search for just the observations so far.
 
 ## Other rules that a user would notice
-- Traits may be typed in any case and order, and one that's named twice counts once.
+- The deck is part of the program. No file is read or written.
+- Only needled holes decide what falls. Sorting the fallen may read the named traits' records.
+- A moth has one trait of each feature. Observations of one feature that have no trait common to
+  them all are allowed, with a warning, and then every card that falls is a false drop.
+- Traits may be typed in any case. One that's repeated within a word counts once, and so do words
+  with the same set of traits. The first keeps its place and order. Words that only overlap stay
+  separate.
+- An unknown trait, an empty part, a word that mixes features and a 101st different observation are
+  refused. Only the first word that's at fault is reported. Within it, an unknown trait or an empty
+  part, whichever is first, comes before mixed features. An empty word counts as an unknown trait.
+- `grey` isn't a trait, and `57,859` and `#57859` aren't card numbers.
 - Holes are numbered 1 to 64, and cards 1 to 1,000,000. Both piles are listed in card order.
 - The two piles are paged together. A page past the end of a pile isn't an error: the heading says
   which page has its last card. `--page` and `--all` can't be used together.
+- `--steps` gives every observation a line, even once the pile is empty. Their numbers aren't padded.
 - Species are invented independently, so about one in fourteen shares all eight traits with another.
   Both are then true matches.
-- `--time` writes to standard error, so that standard output is the same on every run.
+- `--time` writes to standard error, so that standard output is the same on every run. With
+  `--steps`, it includes counting the steps.
