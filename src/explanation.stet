@@ -1,4 +1,5 @@
-// Why a card fell: which of the moth's own traits cut the notch at each needle.
+// Why a card fell: which of the moth's own traits cut the notch at each needle, and which needles
+// found no notch.
 part proofs/explanation
 
 import ./bundles { Bundles, moth_of }
@@ -32,6 +33,11 @@ pub fn explain(moth: Moth, wanted: Trait) -> List<Cut> {
 
 fn cutters(moth: Moth, hole: Hole) -> List<Trait> {
   moth.traits.filter(trait => notches.has(notches.of_trait(trait), hole))
+}
+
+// The wanted trait's holes that the moth's card hangs on at, in rising order.
+pub spec fn uncut_holes(moth: Moth, wanted: Trait) -> [Hole] {
+  notches.holes_of(wanted).filter(hole => not notches.cuts(moth.traits, hole))
 }
 
 // No needle of a false drop is left with nothing to blame.
@@ -167,4 +173,27 @@ pub inline fn blame(moth: Bundles, wanted: Trait) -> Blame {
   }
 
   total
+}
+
+// Some of a trait's needles, in which the one at its lowest hole is bit 0.
+pub type NeedleSet = u8 where it < needle_sets
+pub const needle_sets = 1 << notches_per_trait
+
+pub fn holes_at(trait: Trait, needles: NeedleSet) -> List<Hole> {
+  var holes = List<Hole>()
+  for needle, hole in notches.holes_of(trait) {
+    if (needles >> needle) & 1 == 1 { holes.push(hole) }
+  }
+
+  holes
+}
+
+// A hole that has nothing to blame is uncut.
+pub inline fn uncut_needles(blamed: Blame) -> NeedleSet {
+  var needles: u8 = 0
+  for needle in 0..notches_per_trait {
+    if blamed[needle] == 0 { needles |= u8(1) << needle }
+  }
+
+  needles
 }

@@ -120,6 +120,15 @@ const wordings = Trait.all.map(trait => {
   }
 })
 
+// Each trait has a line here for every set of its needles that a card could hang on.
+const hung_lines = Trait.all.map(trait => {
+  List.filled_by(explanation.needle_sets, needles => {
+    holes = explanation.holes_at(trait, u8(needles)).map(hole => hole_number(hole))
+    noun = if holes.size == 1 { "hole" } else { "holes" }
+    Phrase<64>("  {trait.name}: NO, and the card hung on at {noun} {holes.join(" ")}\n")
+  })
+})
+
 const verdict_room = 32 + 32 + 128 * notches_per_trait
 
 pub fn entry_room(wanted: [Trait]) -> Size { description_room + wanted.size * verdict_room }
@@ -129,10 +138,12 @@ pub spec fn entry(index: species.Index, moth: Moth, wanted: [Trait]) -> [u8] {
   description(index, moth) + wanted.flat_map(trait => verdict(moth, trait))
 }
 
-// It says yes just when the moth has the trait. Otherwise it names the moth's own trait of that
-// feature, and gives each line of the plain explanation.
+// It says yes just when the moth has the trait. Otherwise it lists the trait's uncut holes. If
+// there are none, it names the moth's own trait of that feature, and gives the plain explanation.
 spec fn verdict(moth: Moth, wanted: Trait) -> [u8] {
   if moth.traits.has(wanted) { return yes_line(wanted) }
+  uncut = explanation.uncut_holes(moth, wanted)
+  if uncut.size > 0 { return hung_line(wanted, uncut) }
   actual = moth.traits[Int(wanted.feature)]
   "  {wanted.name}: NO, it has {actual.name} instead, but\n".bytes
     + explanation.explain(moth, wanted).flat_map(cut => cut_line(cut.hole, cut.traits))
@@ -141,6 +152,13 @@ spec fn verdict(moth: Moth, wanted: Trait) -> [u8] {
 spec fn yes_line(trait: Trait) -> [u8] {
   "  {trait.name}: yes, which cut holes".bytes
     + notches.holes_of(trait).flat_map(hole => " {hole + 1}".bytes)
+    + "\n".bytes
+}
+
+spec fn hung_line(trait: Trait, holes: [Hole]) -> [u8] {
+  "  {trait.name}: NO, and the card hung on at ".bytes
+    + (if holes.size == 1 { "hole".bytes } else { "holes".bytes })
+    + holes.flat_map(hole => " {hole + 1}".bytes)
     + "\n".bytes
 }
 
@@ -192,12 +210,18 @@ inline fn give_verdict(edit room: [u8], moth: Bundles, wanted: Trait) -> Size {
     return at
   }
 
+  blame = explanation.blame(moth, wanted)
+  uncut = explanation.uncut_needles(blame)
+  if uncut != 0 {
+    hung_lines[Int(wanted)][uncut].put(edit room, edit at)
+    return at
+  }
+
   wording.no.put(edit room, edit at)
   wordings[Int(actual)].instead.put(edit room, edit at)
   proof wording_is_right(actual)
   spec opening = "  {wanted.name}: NO, it has {actual.name} instead, but\n".bytes
   spec cuts = explanation.explain(moth_of(moth), wanted)
-  blame = explanation.blame(moth, wanted)
   for needle in 0..notches_per_trait {
     invariant at <= 32 + 32 + 128 * needle and at <= room.size
     invariant room[..at] == opening + cuts[..needle].flat_map(cut => cut_line(cut.hole, cut.traits))

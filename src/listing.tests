@@ -31,6 +31,13 @@ fn plain_false_drop(index: species.Index, moth: Moth, wanted: [Trait]) -> Text {
       continue
     }
 
+    uncut = notches.of_trait(trait) & ~moth.notches()
+    if uncut != 0 {
+      noun = if uncut.count_ones() == 1 { "hole" } else { "holes" }
+      text.add("  {trait.name}: NO, and the card hung on at {noun} {hole_numbers(uncut)}\n")
+      continue
+    }
+
     actual = moth.traits.filter(own => own.feature == trait.feature)
     text.add("  {trait.name}: NO, it has {joined_names(actual)} instead, but\n")
     for cut in explanation.explain(moth, trait) {
@@ -63,4 +70,25 @@ test "a moth that notches one hole with as many traits as it can has them all na
   var moth = species.invent(0)
   for trait in suspects { moth.traits[Int(trait.feature)] = trait }
   check_false_drop(0, moth, suspects)
+}
+
+fn verdict_on(number: Int, wanted: Trait) -> Text {
+  var room = [u8(0); verdict_room]
+  size = give_verdict(edit room, bundles.invent(number - 1), wanted)
+  room[..size].utf8_lossy()
+}
+
+test "a card that hung on lists just that trait's uncut holes" {
+  expect verdict_on(4910, :brown) == "  brown: NO, and the card hung on at holes 2 8 38 45\n"
+  expect verdict_on(4910, :dusk) == "  dusk: NO, and the card hung on at holes 2 46\n"
+  expect verdict_on(15_027, :night) == "  night: NO, and the card hung on at hole 9\n"
+}
+
+// A verdict only has these lines if the trait's other holes are cut too, which they seldom are.
+test "the line that blames all of a hole's suspects names each of them" {
+  hole = each(0..notches.hole_count)
+  var room = [u8(0); 128], at: Size = 0
+  cut_lines.phrases[line_starts[hole + 1] - 1].put(edit room, edit at)
+  blamed = joined_names(explanation.suspects(hole))
+  expect room[..at] == "    hole {hole_number(hole).pad_start(2)} was cut by {blamed}\n".bytes
 }
