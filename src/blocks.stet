@@ -39,6 +39,12 @@ pub fn set(edit array: [u64], card: Size) {
   array[card / word_bits] |= u64(1) << (card % word_bits)
 }
 
+pub inline fn no_bits() -> Block {
+  claim every position in 0..block_cards { not is_set(result, position) }
+
+  [u64(0); block_words]
+}
+
 // Returns a block that has its first `count` bits set, or all of them if it has no more.
 pub inline fn first_bits(count: Size) -> Block {
   claim every position in 0..block_cards { is_set(result, position) == (position < count) }
@@ -69,6 +75,15 @@ pub inline fn keep_common(edit block: Block, array: [u64], number: Size) {
 
   words = array.chunk(number, block_words)
   for word in 0..block_words { block[word] &= words[word] }
+}
+
+// Adds the bits that are set in `more`.
+pub inline fn gather(edit block: Block, more: Block) {
+  claim every position in 0..block_cards {
+    is_set(block, position) == (is_set(old block, position) or is_set(more, position))
+  }
+
+  for word in 0..block_words { block[word] |= more[word] }
 }
 
 pub inline fn difference(block: Block, removed: Block) -> Block {

@@ -3,7 +3,8 @@ part proofs/collection
 
 import ./blocks { Block, block_cards, is_set, word_bits }
 import ./deck { Deck }
-import ./notches { Holes }
+import ./notches
+import ./observations { Observation, is_match }
 import ./species { Moth }
 import ./traits { Trait }
 
@@ -75,21 +76,18 @@ fn record(edit by_trait: [List<u64>], index: Size, own: [Trait]) {
   for trait in own { blocks.set(edit by_trait[Int(trait)], index) }
 }
 
-type Search { collection: read Collection, wanted: [Trait], needles: Holes }
-  claim every hole in 0..notches.hole_count {
-    has_bit(@needles, hole) == notches.cuts(@wanted, hole)
-  }
+type Search { collection: read Collection, observed: [Observation] }
 
 type Kind = matches | false_drops
 
 // The true matches are what a plain check of every species finds. The false drops are the other
-// species that are notched at every needle.
+// species whose cards fall.
 spec fn Search.finds(self, kind: Kind, card: Int) -> Bool {
   if not (0 <= card < @collection.moths.size) { return false }
   moth = @collection.moths[card]
   match kind {
-    :matches => has_all(moth, @wanted)
-    :false_drops => not has_all(moth, @wanted) and is_notched_for(moth, @wanted)
+    :matches => is_match(moth, @observed)
+    :false_drops => not is_match(moth, @observed) and falls(moth, @observed)
   }
 }
 
@@ -125,33 +123,46 @@ inline fn Search.sort_block(self, number: Size) -> Fallen {
       and is_set(result.false_drops, position) == @finds(:false_drops, card)
   }
 
-  fallen = @collection.deck.shake(number, @needles)
-  prove every index, moth in @collection.moths {
-    @collection.deck.falls(index, @needles) == is_notched_for(moth, @wanted)
-  }
-
-  // This is why no true match is missed: each needle is for a trait that cut the moth's card there.
-  prove every moth in @collection.moths {
-    if has_all(moth, @wanted) { is_notched_for(moth, @wanted) }
+  var fallen = blocks.first_bits(@collection.deck.size - number * block_cards)
+  for observation in @observed {
+    fallen = @collection.falling(fallen, number, observation)
+    if blocks.is_empty(fallen) { return Fallen { matches: fallen, false_drops: fallen } }
   }
 
   var matches = fallen
-  if not blocks.is_empty(fallen) { @collection.keep_matching(edit matches, number, @wanted) }
+  for observation in @observed { matches = @collection.matching(matches, number, observation) }
   Fallen { matches, false_drops: blocks.difference(fallen, matches) }
 }
 
-inline fn Collection.keep_matching(self, edit cards: Block, number: Size, wanted: [Trait]) {
+// Needles some cards of block `number` for one trait at a time, and gathers whatever falls.
+inline fn Collection.falling(self, cards: Block, number: Size, offered: [Trait]) -> Block {
+  proved require number < blocks.block_count(@deck.size)
+
+  var gathered = blocks.no_bits()
+  for trait in offered {
+    blocks.gather(edit gathered, @deck.shake(cards, number, notches.of_trait(trait)))
+  }
+
+  gathered
+}
+
+// Returns those of some cards of block `number` that really have one of the traits.
+inline fn Collection.matching(self, cards: Block, number: Size, offered: [Trait]) -> Block {
   proved require number < blocks.block_count(@deck.size)
   claim every position in 0..block_cards {
     card = number * block_cards + position
-    is_set(cards, position)
-      == (is_set(old cards, position)
-        and every trait in wanted { is_set(@by_trait[Int(trait)], card) })
+    is_set(result, position)
+      == (is_set(cards, position) and any trait in offered { is_set(@by_trait[Int(trait)], card) })
   }
 
-  for trait in wanted {
-    blocks.keep_common(edit cards, @by_trait[Int(trait)], number)
+  var gathered = blocks.no_bits()
+  for trait in offered {
+    var having = cards
+    blocks.keep_common(edit having, @by_trait[Int(trait)], number)
+    blocks.gather(edit gathered, having)
   }
+
+  gathered
 }
 
 // Most of a pile is never shown, so it keeps only how many cards came from each block. Listing some
@@ -172,9 +183,9 @@ pub spec fn Pile.all(self) -> [Int] {
 pub data Piles { matches: Pile, false_drops: Pile }
 
 // Whether these are the piles that a plain check of the moths would make.
-pub spec fn Piles.answer(self, moths: [Moth], wanted: [Trait]) -> Bool {
-  @matches.all() == plain_matches(moths, wanted)
-    and @false_drops.all() == plain_false_drops(moths, wanted)
+pub spec fn Piles.answer(self, moths: [Moth], observed: [Observation]) -> Bool {
+  @matches.all() == plain_matches(moths, observed)
+    and @false_drops.all() == plain_false_drops(moths, observed)
 }
 
 fn Pile.new(search: Search, kind: Kind, take block_sizes: List<u16>) -> Pile {
@@ -189,20 +200,20 @@ fn Pile.new(search: Search, kind: Kind, take block_sizes: List<u16>) -> Pile {
 }
 
 // Shakes the whole deck, and counts what falls.
-pub simd fn Collection.identify(self, wanted: [Trait]) -> Piles {
+pub simd fn Collection.identify(self, observed: [Observation]) -> Piles {
   claim never panics
   claim terminates
-  claim result.answer(@moths, wanted)
-  claim every index, moth in @moths { result.matches.has(index) == has_all(moth, wanted) }
+  claim result.answer(@moths, observed)
+  claim every index, moth in @moths { result.matches.has(index) == is_match(moth, observed) }
   claim every index, moth in @moths {
-    result.false_drops.has(index) == (not has_all(moth, wanted) and is_notched_for(moth, wanted))
+    result.false_drops.has(index) == (not is_match(moth, observed) and falls(moth, observed))
   }
 
   claim every card: Int {
     if result.matches.has(card) or result.false_drops.has(card) { 0 <= card < @moths.size }
   }
 
-  search = Search { collection: self, wanted, needles: notches.superimpose(wanted) }
+  search = Search { collection: self, observed }
   block_count = blocks.block_count(@deck.size)
   var matches = List.filled(block_count, u16(0)), false_drops = List.filled(block_count, u16(0))
   for number in 0..block_count {
@@ -270,22 +281,27 @@ pub simd fn Pile.cards(self, start: Size, end: Size) -> List<Size> {
 }
 
 // What a plain check of every species finds.
-pub spec fn plain_matches(moths: [Moth], wanted: [Trait]) -> [Int] {
-  range_list(0, moths.size).filter(card => has_all(moths[card], wanted))
+pub spec fn plain_matches(moths: [Moth], observed: [Observation]) -> [Int] {
+  range_list(0, moths.size).filter(card => is_match(moths[card], observed))
 }
 
-pub spec fn plain_false_drops(moths: [Moth], wanted: [Trait]) -> [Int] {
+pub spec fn plain_false_drops(moths: [Moth], observed: [Observation]) -> [Int] {
   range_list(0, moths.size).filter(card => {
-    not has_all(moths[card], wanted) and is_notched_for(moths[card], wanted)
+    not is_match(moths[card], observed) and falls(moths[card], observed)
   })
 }
 
-pub spec fn has_all(moth: Moth, wanted: [Trait]) -> Bool {
-  every trait in wanted { moth.traits.has(trait) }
+// Whether, for every observation, the moth's card is notched at all four holes of some trait.
+pub spec fn falls(moth: Moth, observed: [Observation]) -> Bool {
+  every observation in observed { is_notched_for_any(moth, observation) }
 }
 
-pub spec fn is_notched_for(moth: Moth, wanted: [Trait]) -> Bool {
+pub spec fn is_notched_for_any(moth: Moth, offered: [Trait]) -> Bool {
+  any trait in offered { is_notched_for(moth, trait) }
+}
+
+pub spec fn is_notched_for(moth: Moth, trait: Trait) -> Bool {
   every hole in 0..notches.hole_count {
-    if notches.cuts(wanted, hole) { notches.cuts(moth.traits, hole) }
+    if has_bit(notches.of_trait(trait), hole) { notches.cuts(moth.traits, hole) }
   }
 }

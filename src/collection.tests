@@ -1,7 +1,9 @@
+import ./traits { Feature }
+
 data Listed { matches: List<Size>, false_drops: List<Size> }
 
-fn Collection.list(self, wanted: [Trait]) -> Listed {
-  piles = @identify(wanted)
+fn Collection.list(self, observed: [Observation]) -> Listed {
+  piles = @identify(observed)
   Listed {
     matches: piles.matches.cards(0, piles.matches.size),
     false_drops: piles.false_drops.cards(0, piles.false_drops.size),
@@ -9,13 +11,12 @@ fn Collection.list(self, wanted: [Trait]) -> Listed {
 }
 
 // The plain version. It checks every species, with no deck and no superimposed notches.
-fn plain_identify(moths: [Moth], wanted: [Trait]) -> Listed {
-  needles = wanted.flat_map(trait => notches.list(notches.of_trait(trait)))
+fn plain_identify(moths: [Moth], observed: [Observation]) -> Listed {
   var piles = Listed { matches: [], false_drops: [] }
   for index, moth in moths {
-    if wanted.all(trait => moth.traits.has(trait)) {
+    if observed.all(offered => offered.any(trait => moth.traits.has(trait))) {
       piles.matches.push(index)
-    } else if needles.all(hole => is_notched(moth, hole)) {
+    } else if observed.all(offered => offered.any(trait => notch_count(moth, trait) == 4)) {
       piles.false_drops.push(index)
     }
   }
@@ -23,12 +24,17 @@ fn plain_identify(moths: [Moth], wanted: [Trait]) -> Listed {
   piles
 }
 
-fn is_notched(moth: Moth, hole: notches.Hole) -> Bool {
-  moth.traits.any(trait => notches.has(notches.of_trait(trait), hole))
+// How many of a trait's holes the moth's card is notched at.
+fn notch_count(moth: Moth, trait: Trait) -> Int {
+  notches.holes_of(trait).count(hole => {
+    moth.traits.any(own => notches.has(notches.of_trait(own), hole))
+  })
 }
 
-test "it agrees with a plain check of any moths" (moths: List<Moth>, wanted: List<Trait>) {
-  expect Collection(moths).list(wanted) == plain_identify(moths, wanted)
+fn one_by_one(seen: [Trait]) -> List<Observation> { seen.map(trait => List.filled(1, trait)) }
+
+test "it agrees with a plain check of any moths" (moths: List<Moth>, observed: List<Observation>) {
+  expect Collection(moths).list(observed) == plain_identify(moths, observed)
 }
 
 // Generated moths and traits seldom meet, so this asks for traits that some of the moths have.
@@ -37,9 +43,9 @@ test "it agrees with a plain check of invented moths, on every trait and on pair
   collection = Collection(moths)
   var false_drop_count = 0
   for trait in Trait.all {
-    piles = collection.list([trait])
-    expect piles == plain_identify(moths, [trait])
-    expect collection.list([trait, :night]) == plain_identify(moths, [trait, :night])
+    piles = collection.list([[trait]])
+    expect piles == plain_identify(moths, [[trait]])
+    expect collection.list([[trait], [:night]]) == plain_identify(moths, [[trait], [:night]])
     false_drop_count += piles.false_drops.size
   }
 
@@ -51,14 +57,29 @@ test "a moth falls out for any choice of its own traits" {
   collection = Collection(moths)
   index = each(0, 63, 64, 69)
   for choice in 0..256 {
-    wanted = moths[index].traits.filter(trait => (choice >> Int(trait.feature)) & 1 == 1)
-    expect collection.list(wanted).matches.has(index)
+    seen = moths[index].traits.filter(trait => (choice >> Int(trait.feature)) & 1 == 1)
+    expect collection.list(one_by_one(seen)).matches.has(index)
   }
 }
 
 test "two traits of one feature find only false drops" {
-  piles = Collection(species.invent_first(1000)).list([:summer, :winter])
+  piles = Collection(species.invent_first(1000)).list([[:summer], [:winter]])
   expect piles.matches.is_empty() and not piles.false_drops.is_empty()
+}
+
+test "two of gray's holes and two of brown's aren't enough" {
+  moths = species.invent_first(300).filter(moth => {
+    2 <= notch_count(moth, :gray) < 4 and 2 <= notch_count(moth, :brown) < 4
+  })
+
+  expect moths.size > 10
+  expect Collection(moths).list([[:gray, :brown]]) == Listed { matches: [], false_drops: [] }
+}
+
+test "observations that overlap match only the trait that they share" {
+  collection = Collection(species.invent_first(300))
+  expect collection.list([[:gray, :brown], [:brown, :black]]).matches
+    == collection.list([[:brown]]).matches
 }
 
 // These fill three blocks, and part of a fourth.
@@ -66,9 +87,10 @@ const several_blocks = species.invent_first(3 * block_cards + 100)
 const several_blocks_collection = Collection(several_blocks)
 
 test "any stretch of a pile is that stretch of the plain one" (moth: u8, choice: u8, a: u8, b: u8) {
-  wanted = several_blocks[moth].traits.filter(trait => (choice >> Int(trait.feature)) & 1 == 1)
-  piles = several_blocks_collection.identify(wanted)
-  plain = plain_identify(several_blocks, wanted)
+  seen = several_blocks[moth].traits.filter(trait => (choice >> Int(trait.feature)) & 1 == 1)
+  observed = one_by_one(seen)
+  piles = several_blocks_collection.identify(observed)
+  plain = plain_identify(several_blocks, observed)
   for (pile, cards) in [(piles.matches, plain.matches), (piles.false_drops, plain.false_drops)] {
     expect pile.size == cards.size
     (start, end) = (cards.size * min(a, b) / 255, cards.size * max(a, b) / 255)
@@ -77,9 +99,10 @@ test "any stretch of a pile is that stretch of the plain one" (moth: u8, choice:
 }
 
 test "a page may start at any card, even where blocks meet or have none" {
-  wanted: List<Trait> = each([:oak, :night], [:oak, :night, :eyed, :green])
-  piles = several_blocks_collection.identify(wanted)
-  plain = plain_identify(several_blocks, wanted)
+  seen: List<Trait> = each([:oak, :night], [:oak, :night, :eyed, :green])
+  observed = one_by_one(seen)
+  piles = several_blocks_collection.identify(observed)
+  plain = plain_identify(several_blocks, observed)
   for (pile, cards) in [(piles.matches, plain.matches), (piles.false_drops, plain.false_drops)] {
     for start in 0..=cards.size {
       end = min(start + 5, cards.size)
@@ -87,4 +110,18 @@ test "a page may start at any card, even where blocks meet or have none" {
       expect pile.cards(start, start).is_empty()
     }
   }
+}
+
+// Each observation offers one of the moth's own traits, so that something falls, and some others.
+fn guesses(moth: Moth, doubts: [(Feature, u32)]) -> List<Observation> {
+  doubts.map(((feature, others)) => {
+    feature.traits().filter(trait => moth.has(trait) or (others >> (Int(trait) % 32)) & 1 == 1)
+  })
+}
+
+test "it agrees with a plain check on choices of traits" (moth: u8, doubts: [(Feature, u32); 4]) {
+  observed = guesses(several_blocks[moth], doubts)
+  piles = several_blocks_collection.list(observed)
+  expect piles == plain_identify(several_blocks, observed)
+  expect piles.matches.count(card => card == moth) == 1
 }

@@ -4,9 +4,6 @@ import masks
 import ./blocks { Block, block_cards, block_words, is_set, word_bits }
 import ./notches { Holes, hole_count }
 
-// With more needles than this, the first few often hold up a whole block, so it pays to look.
-const many_needles = 16
-
 // Bit b of by_hole[h][w] is set if card 64 * w + b is notched at hole h.
 pub type Deck { by_hole: List<List<u64>>, pub readonly size: Size }
   claim @by_hole.size == hole_count
@@ -90,15 +87,15 @@ spec fn holds(
   }
 }
 
-// Returns the cards of block `number` that are notched at every needle, and so fall out.
-pub inline fn Deck.shake(self, number: Size, needles: Holes) -> Block {
+// Returns those of some cards of block `number` that are notched at every needle, and so fall out.
+pub inline fn Deck.shake(self, cards: Block, number: Size, needles: Holes) -> Block {
   require number < blocks.block_count(@size)
   claim every position in 0..block_cards {
     card = number * block_cards + position
-    is_set(result, position) == (card < @size and @falls(card, needles))
+    is_set(result, position) == (is_set(cards, position) and @falls(card, needles))
   }
 
-  var falling = blocks.first_bits(@size - number * block_cards)
+  var falling = cards
   keep_notched(edit falling, @by_hole, number, needles)
   falling
 }
@@ -133,7 +130,6 @@ inline fn keep_notched(edit falling: Block, by_hole: [List<u64>], number: Size, 
     blocks.keep_common(edit falling, by_hole[hole], number)
     remaining = masks.clear_first_set_bit(remaining)
     spec from = hole + 1
-    if needles.count_ones() > many_needles and blocks.is_empty(falling) { return }
   }
 }
 

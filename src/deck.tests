@@ -20,7 +20,8 @@ fn deck_of(cards: [Holes]) -> Deck { Deck.punch(cards.size, index => cards[index
 fn Deck.fallen(self, needles: Holes) -> List<Size> {
   var cards = List<Size>()
   for number in 0..blocks.block_count(@size) {
-    blocks.list_cards(@shake(number, needles), number, edit cards)
+    block = blocks.first_bits(@size - number * block_cards)
+    blocks.list_cards(@shake(block, number, needles), number, edit cards)
   }
 
   cards

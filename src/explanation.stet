@@ -5,6 +5,7 @@ part proofs/explanation
 import ./bundles { Bundles, moth_of }
 import ./collection { Collection, is_notched_for }
 import ./notches { Hole, notches_per_trait }
+import ./observations { Observation }
 import ./species { Moth }
 import ./traits { Trait }
 
@@ -40,17 +41,24 @@ pub spec fn uncut_holes(moth: Moth, wanted: Trait) -> [Hole] {
   notches.holes_of(wanted).filter(hole => not notches.cuts(moth.traits, hole))
 }
 
-// No needle of a false drop is left with nothing to blame.
+// For each observation, a false drop has a trait that it didn't hang on, and none of that trait's
+// needles is left with nothing to blame.
 pub proof fn false_drops_are_explained(
   collection: Collection,
-  wanted: [Trait],
+  observed: [Observation],
   index: Size,
-  trait: Trait,
+  observation: Observation,
 ) {
-  require collection.identify(wanted).false_drops.has(index), wanted.has(trait)
-  claim every cut in explain(collection.moths[index], trait) { cut.traits.size > 0 }
+  require collection.identify(observed).false_drops.has(index), observed.has(observation)
+  claim any trait in observation {
+    uncut_holes(collection.moths[index], trait).size == 0
+      and every cut in explain(collection.moths[index], trait) { cut.traits.size > 0 }
+  }
 
-  every_needle_has_a_cutter(collection.moths[index], wanted, trait)
+  moth = collection.moths[index]
+  if observation.first_where(trait => is_notched_for(moth, trait)) is some(trait) {
+    every_needle_has_a_cutter(moth, trait)
+  }
 }
 
 const suspects_by_hole = List.filled_by(notches.hole_count, hole => {

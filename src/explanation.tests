@@ -14,7 +14,7 @@ test "each needle gets all the traits that cut it, and an uncut hole gets none" 
 test "a false drop's own traits account for every needle" {
   collection = Collection(species.invent_first(500))
   for wanted in Trait.all {
-    asked = [wanted]
+    asked: List<Observation> = [[wanted]]
     false_drops = collection.identify(asked).false_drops
     for index in false_drops.cards(0, false_drops.size) {
       moth = species.invent(index)

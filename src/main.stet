@@ -113,11 +113,11 @@ const exhibit = Exhibit()
 
 fn find(words: [Text], options: Find) {
   // What's reported is a search of all the species, for just the traits that were named.
-  claim before report.search(collection: searched, wanted: reported, view: view) {
+  claim before report.search(collection: searched, observed: reported, view: view) {
     searched.moths.size == species.count
       and (view is :everything) == options.all
       and (options.all or view == :page(options.page else 1))
-      and every trait: Trait { reported.has(trait) == is_named(trait, words) }
+      and every trait: Trait { reported.has([trait]) == is_named(trait, words) }
   }
 
   claim if succeeds { report.search returned _ }
@@ -127,17 +127,17 @@ fn find(words: [Text], options: Find) {
   claim (fails UnknownTrait { .. })
     == any word in words { Trait.from_name(word.lower_ascii()) is none }
 
-  wanted = parse_traits(words)
+  observed = parse_traits(words).map(trait => List.filled(1, trait))
 
   started = if options.time { Clock.monotonic() } else { none }
-  piles = exhibit.collection.identify(wanted)
+  piles = exhibit.collection.identify(observed)
   if started is some(start) { Log.line("the search took {Clock.monotonic() - start}") }
 
   io.with_stdout(print => {
     _ = report.search(
       exhibit.collection,
       index => bundles.invent(index),
-      wanted,
+      observed,
       piles,
       options.view(),
       print,

@@ -4,6 +4,7 @@ import ./collection { Collection, Pile, Piles, plain_false_drops, plain_matches 
 import ./listing { hole_number, hole_numbers }
 import ./names
 import ./notches { Holes }
+import ./observations { Observation }
 import ./paging { View }
 import ./species { Moth }
 import ./spool { Spool }
@@ -45,14 +46,14 @@ pub fn card(index: species.Index, moth: Moth) -> Text {
 }
 
 // What a search has to print, going by a plain check of the moths.
-pub spec fn plain_search(moths: [Moth], wanted: [Trait], view: View) -> [u8] {
+pub spec fn plain_search(moths: [Moth], observed: [Observation], view: View) -> [u8] {
   require moths.size <= species.count
 
-  matches = plain_matches(moths, wanted)
-  false_drops = plain_false_drops(moths, wanted)
-  summary(moths.size, wanted, matches.size + false_drops.size).bytes
+  matches = plain_matches(moths, observed)
+  false_drops = plain_false_drops(moths, observed)
+  summary(moths.size, observed, matches.size + false_drops.size).bytes
     + plain_pile("TRUE MATCHES", moths, matches, [], view)
-    + plain_pile("FALSE DROPS", moths, false_drops, wanted, view)
+    + plain_pile("FALSE DROPS", moths, false_drops, observations.plain_named_traits(observed), view)
     + footer(max(matches.size, false_drops.size), view).bytes
 }
 
@@ -93,20 +94,20 @@ pub spec fn describes(moth_at: pure fn(species.Index) -> Bundles, moths: [Moth])
 pub simd fn search<E>(
   collection: Collection,
   moth_at: pure fn(species.Index) -> Bundles,
-  wanted: [Trait],
+  observed: [Observation],
   piles: Piles,
   view: View,
   print: fn([u8]) fails E,
 ) -> ProofOnly<List<u8>> {
-  proved require describes(moth_at, collection.moths), piles.answer(collection.moths, wanted)
-  proved require wanted.size <= Trait.all.size
+  proved require describes(moth_at, collection.moths), piles.answer(collection.moths, observed)
   claim never panics
-  claim if succeeds { result == plain_search(collection.moths, wanted, view) }
+  claim if succeeds { result == plain_search(collection.moths, observed, view) }
 
+  named = observations.named_traits(observed)
   var output = Spool(chunk_size)
-  if view is :everything { output.expect_chunks(listing.entry_room(wanted)) }
+  if view is :everything { output.expect_chunks(listing.entry_room(named)) }
   fallen_count = piles.matches.size + piles.false_drops.size
-  output.add(summary(collection.deck.size, wanted, fallen_count), print)
+  output.add(summary(collection.deck.size, observed, fallen_count), print)
   add_pile(edit output, "TRUE MATCHES", collection.moths, moth_at, piles.matches, [], view, print)
   add_pile(
     edit output,
@@ -114,7 +115,7 @@ pub simd fn search<E>(
     collection.moths,
     moth_at,
     piles.false_drops,
-    wanted,
+    named,
     view,
     print,
   )
@@ -203,12 +204,15 @@ fn footer(longer_pile_size: Size, view: View) -> Text {
 }
 
 // Draws the needles, and counts what fell.
-fn summary(deck_size: Size, wanted: [Trait], fallen_count: Size) -> Text {
-  needles = notches.superimpose(wanted)
-  var text = blank_sheet()
+fn summary(deck_size: Size, observed: [Observation], fallen_count: Size) -> Text {
+  var text = blank_sheet(), needles: Holes = 0
   text.add(ruler)
-  for trait in wanted {
-    draw_edge(edit text, trait.name, notches.of_trait(trait), '|', '.')
+  for observation in observed {
+    for position, trait in observation {
+      label = if position == 0 { trait.name } else { "/{trait.name}" }
+      draw_edge(edit text, label, notches.of_trait(trait), '|', '.')
+      needles |= notches.of_trait(trait)
+    }
   }
 
   draw_edge(edit text, "needles", needles, '|', '.')
@@ -216,7 +220,7 @@ fn summary(deck_size: Size, wanted: [Trait], fallen_count: Size) -> Text {
   text.add("\n{needles.count_ones()} needles went through {deck_size.with_commas()} cards, ")
   text.add("and {fallen_count.with_commas()} fell out.\n")
   for feature in Feature.all {
-    if wanted.count(trait => trait.feature == feature) > 1 {
+    if observations.clash(observed, feature) {
       text.add("No moth has more than one {feature.title}, so none can be a true match.\n")
     }
   }

@@ -9,14 +9,14 @@ const stray = Moth {
 const summer_moth = Moth { traits: [:plain, :red, :tiny, :combed, :summer, :day, :moor, :oak] }
 const winter_moth = Moth { traits: [:plain, :red, :tiny, :combed, :winter, :day, :moor, :oak] }
 
-fn searched(moths: List<Moth>, wanted: [Trait], view: View = :page(1)) -> Text {
+fn searched(moths: List<Moth>, observed: [Observation], view: View = :page(1)) -> Text {
   var output = List<u8>()
   collection = Collection(moths)
-  piles = collection.identify(wanted)
+  piles = collection.identify(observed)
   _ = search(
     collection,
     index => bundled(moths[index]),
-    wanted,
+    observed,
     piles,
     view,
     bytes => output.extend(bytes),
@@ -50,18 +50,35 @@ test "a search draws the needles, lists both piles and explains each needle of a
       tiny: yes, which cut holes 6 17 43 54
     """
 
-  expect searched([stray, winter_moth, summer_moth], [:summer, :tiny]) == "{expected}\n"
+  expect searched([stray, winter_moth, summer_moth], [[:summer], [:tiny]]) == "{expected}\n"
 }
 
 test "a search that no moth could match says so" {
   warning = "No moth has more than one season, so none can be a true match.\n"
-  expect searched([stray], [:summer, :autumn]).contains(warning)
-  expect not searched([stray], [:summer, :tiny]).contains("No moth")
+  expect searched([stray], [[:summer], [:autumn]]).contains(warning)
+  expect not searched([stray], [[:summer], [:tiny]]).contains("No moth")
+}
+
+test "the drawing has a row for each trait of each observation, and counts every hole once" {
+  expected = """
+    hole        1       9       17      25      33      41      49      57
+    gray        ...........||.............|...........|.........................
+    /brown      .|.....|.............................|......|...................
+    brown       .|.....|.............................|......|...................
+    /black      .................................|........|..............|....|.
+    needles     .|.....|...||.............|......|...||...|.|............|....|.
+
+    12 needles went through 1 cards, and 0 fell out.
+
+    TRUE MATCHES: 0
+    """
+
+  expect searched([stray], [[:gray, :brown], [:brown, :black]]).starts_with(expected)
 }
 
 // Seven true matches, and then eleven false drops. Returns the lines that say what's shown.
 fn outline(view: View) -> List<Text> {
-  text = searched(List.filled(7, summer_moth) + List.filled(11, stray), [:summer], view)
+  text = searched(List.filled(7, summer_moth) + List.filled(11, stray), [[:summer]], view)
   text.lines().filter_map(line => {
     if line.starts_with("#") { return "{line.cut(' ').0}" }
     if line.contains("MATCHES") or line.contains("DROPS") or line.starts_with("Page") {

@@ -89,11 +89,10 @@ proof fn culprits_are_the_cutters(culprits: Culprits, hole: Hole, moth: Moth) {
   cutters_are_suspects(hole, moth)
 }
 
-proof fn every_needle_has_a_cutter(moth: Moth, wanted: [Trait], trait: Trait) {
-  require is_notched_for(moth, wanted), wanted.has(trait)
+proof fn every_needle_has_a_cutter(moth: Moth, trait: Trait) {
+  require is_notched_for(moth, trait)
   claim every cut in explain(moth, trait) { cut.traits.size > 0 }
 
-  prove every hole in notches.holes_of(trait) { notches.cuts(wanted, hole) }
   prove every hole in notches.holes_of(trait) { notches.cuts(moth.traits, hole) }
   prove every hole in notches.holes_of(trait) { cutters(moth, hole).size > 0 }
 }
