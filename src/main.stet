@@ -1,10 +1,11 @@
-// moths find TRAIT... [--page N | --all] [--time]
+// moths find TRAIT[/TRAIT...]... [--page N | --all] [--time]
 // moths card NUMBER
 // moths traits
 import cli
 import io
 import ./bundles
 import ./collection { Collection }
+import ./observations { Mistake, max_count }
 import ./paging { PageNumber, View }
 import ./report
 import ./species
@@ -14,8 +15,8 @@ import ./traits { Trait }
 data Options { command: Command }
 
 type Command =
-  // list the cards that fall for these traits, and explain the wrong ones
-  | find(traits: Words, Find)
+  // list the cards that fall for observations like oak or gray/brown, and explain the wrong ones
+  | find(observations: Words, Find)
   | card(number: CardNumber)  // draw one card, and the notches of each of its traits
   | traits                    // list the traits, and the holes that each one notches
 
@@ -65,36 +66,6 @@ fn read_command() -> Command {
   usual_command(words) else cli.parse<Options>("moths", words).command
 }
 
-type UnknownTrait { word: Text }
-
-// A trait that's named twice counts once.
-fn parse_traits(words: [Text]) -> List<Trait> {
-  claim succeeds == every word in words { Trait.from_name(word.lower_ascii()) is not none }
-  claim if succeeds {
-    every trait: Trait { result.has(trait) == is_named(trait, words) }
-  }
-
-  claim if succeeds {
-    result.all_distinct(trait => Int(trait)) and result.size <= Trait.all.size
-  }
-
-  var wanted = List<Trait>()
-  for done, word in words {
-    invariant wanted.all_distinct(trait => Int(trait))
-    invariant every trait: Trait { wanted.has(trait) == is_named(trait, words[..done]) }
-
-    trait = Trait.from_name(word.lower_ascii()) else fail UnknownTrait { word }
-    wanted.push_unique(trait)
-  }
-
-  proof pigeonhole_in_range(wanted, trait => Int(trait), 0, Trait.all.size)
-  wanted
-}
-
-spec fn is_named(trait: Trait, words: [Text]) -> Bool {
-  any word in words { Trait.from_name(word.lower_ascii()) == trait }
-}
-
 fn Find.view(self) -> View {
   if @all { :everything } else { :page(@page else 1) }
 }
@@ -112,22 +83,18 @@ fn Exhibit.new() -> Exhibit {
 const exhibit = Exhibit()
 
 fn find(words: [Text], options: Find) {
-  // What's reported is a search of all the species, for just the traits that were named.
+  // What's reported is a search of all the species, for just the observations that were made.
   claim before report.search(collection: searched, observed: reported, view: view) {
     searched.moths.size == species.count
       and (view is :everything) == options.all
       and (options.all or view == :page(options.page else 1))
-      and every trait: Trait { reported.has([trait]) == is_named(trait, words) }
+      and any observations.parse(given) returned parsed { given == words and reported == parsed }
   }
 
   claim if succeeds { report.search returned _ }
   claim report.search.calls.size <= 1
 
-  // The words are refused just when one of them isn't a trait.
-  claim (fails UnknownTrait { .. })
-    == any word in words { Trait.from_name(word.lower_ascii()) is none }
-
-  observed = parse_traits(words).map(trait => List.filled(1, trait))
+  observed = observations.parse(words)
 
   started = if options.time { Clock.monotonic() } else { none }
   piles = exhibit.collection.identify(observed)
@@ -173,6 +140,19 @@ fn run() {
   }
 }
 
+// Says what's wrong, and returns the exit code.
+fn refuse(mistake: Mistake) -> u8 {
+  match mistake {
+    :unknown_trait(name) => io.report(2, "moths: {name} isn't a trait (see moths traits)")
+    :empty_part(word) =>
+      io.report(2, "moths: {word} has an empty part (put a trait on each side of every /)")
+    :mixed_features(word) =>
+      io.report(2, "moths: {word} mixes traits of different features (see moths traits)")
+    :too_many =>
+      io.report(2, "moths: a search can't have more than {max_count} different observations")
+  }
+}
+
 fn main() -> u8 {
   claim never panics
 
@@ -180,14 +160,13 @@ fn main() -> u8 {
   claim never uses Stdout except [io.with_stdout]
   claim (result == 3) == (io.with_stdout failed)
 
-  // A word that isn't a trait counts as a wrong command line.
-  claim if parse_traits failed { result == 2 }
+  // Words that are refused count as a wrong command line.
+  claim if observations.parse failed { result == 2 }
 
   run() catch e {
     return match e {
       cli.Error(mistake) => io.report(2, "moths: {mistake} (see --help)")
-      UnknownTrait(unknown) =>
-        io.report(2, "moths: {unknown.word} isn't a trait (see moths traits)")
+      Mistake(mistake) => refuse(mistake)
       io.Error(reason) => io.report(3, "moths: the output is incomplete: {reason}")
     }
   }

@@ -1,5 +1,6 @@
 // These tests run the real main on a simulated machine.
 import server/scenarios { CommandResult, run_command }
+import ./helpers { food_pairs }
 
 fn with_tool(scene: fn()) { scenarios.run(main, autostart: false, scene) }
 
@@ -18,8 +19,8 @@ test "a run needs a command" with scenarios {
 
 test "a command's help lists its options" with scenarios {
   expected = """
-    usage: moths find [options] TRAITS...
-    list the cards that fall for these traits, and explain the wrong ones
+    usage: moths find [options] OBSERVATIONS...
+    list the cards that fall for observations like oak or gray/brown, and explain the wrong ones
       --page N  show page N of each pile, at five cards a page (at least 1)
       --all     show every card that fell
       --time    say how long the search took, on standard error
@@ -63,15 +64,25 @@ test "cards are numbered from one to a million" with scenarios {
   })
 }
 
-test "traits may be in any case, and one that's repeated counts once" {
-  expect parse_traits(["Oak", "summer", "oak"]) == [:oak, :summer]
-}
-
 test "find refuses a word that isn't a trait, and needs at least one" with scenarios {
   refusal = "moths: purple isn't a trait (see moths traits)\n"
   with_tool(() => {
     expect run_command("find oak purple") == CommandResult { exit_code: 2, stderr: refusal }
     expect run_command("find").exit_code == 2
+  })
+}
+
+test "find says what's wrong with a choice of traits" with scenarios {
+  (words, reason) = each(
+    ("eyed gray/mauve", "mauve isn't a trait (see moths traits)"),
+    ("gray/", "gray/ has an empty part (put a trait on each side of every /)"),
+    ("gray/oak", "gray/oak mixes traits of different features (see moths traits)"),
+    (food_pairs()[..101].join(" "), "a search can't have more than 100 different observations"),
+  )
+
+  with_tool(() => {
+    expect run_command("find {words}")
+      == CommandResult { exit_code: 2, stderr: "moths: {reason}\n" }
   })
 }
 
