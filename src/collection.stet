@@ -280,6 +280,30 @@ pub simd fn Pile.cards(self, start: Size, end: Size) -> List<Size> {
   cards
 }
 
+// What was left in the pile after an observation.
+pub data Step { matches: Size, false_drops: Size }
+
+// Counts the piles after each observation. One pass does it, where a search for each would needle
+// the first observations again and again.
+pub simd fn Collection.steps(self, observed: [Observation]) -> List<Step> {
+  var steps = List.filled(observed.size, Step { matches: 0, false_drops: 0 })
+  for number in 0..blocks.block_count(@deck.size) { @count_block(edit steps, number, observed) }
+  steps
+}
+
+// Adds the cards of block `number` to each step.
+inline fn Collection.count_block(self, edit steps: [Step], number: Size, observed: [Observation]) {
+  var fallen = blocks.first_bits(@deck.size - number * block_cards)
+  var matches = fallen
+  for done, observation in observed {
+    fallen = @falling(fallen, number, observation)
+    if blocks.is_empty(fallen) { return }
+    matches = @matching(matches, number, observation)
+    steps[done].matches += blocks.count(matches)
+    steps[done].false_drops += blocks.count(blocks.difference(fallen, matches))
+  }
+}
+
 // What a plain check of every species finds.
 pub spec fn plain_matches(moths: [Moth], observed: [Observation]) -> [Int] {
   range_list(0, moths.size).filter(card => is_match(moths[card], observed))

@@ -125,3 +125,25 @@ test "it agrees with a plain check on choices of traits" (moth: u8, doubts: [(Fe
   expect piles == plain_identify(several_blocks, observed)
   expect piles.matches.count(card => card == moth) == 1
 }
+
+fn plain_steps(moths: [Moth], observed: [Observation]) -> List<Step> {
+  List.filled_by(observed.size, last => {
+    piles = plain_identify(moths, observed[..last + 1])
+    Step { matches: piles.matches.size, false_drops: piles.false_drops.size }
+  })
+}
+
+test "each step counts a plain search for the observations so far" (
+  moth: u8,
+  doubts: [(Feature, u32); 3],
+) {
+  observed = guesses(several_blocks[moth], doubts)
+  expect several_blocks_collection.steps(observed) == plain_steps(several_blocks, observed)
+}
+
+test "the steps go on once the pile is empty" {
+  observed = one_by_one(Feature.color.traits())
+  steps = several_blocks_collection.steps(observed)
+  expect steps == plain_steps(several_blocks, observed)
+  expect steps[9] == Step { matches: 0, false_drops: 0 }
+}

@@ -1,4 +1,4 @@
-// moths find TRAIT[/TRAIT...]... [--page N | --all] [--time]
+// moths find TRAIT[/TRAIT...]... [--page N | --all] [--steps] [--time]
 // moths card NUMBER
 // moths traits
 import cli
@@ -12,6 +12,7 @@ import ./species
 import ./traits { Trait }
 
 // Identifies moths by pushing needles through a million edge-notched cards.
+// Try: moths find spotted gray/brown dusk/night oak --steps
 data Options { command: Command }
 
 type Command =
@@ -23,6 +24,7 @@ type Command =
 data Find {
   page: PageNumber?,  // show page N of each pile, at five cards a page
   all: Bool,          // show every card that fell
+  steps: Bool,        // show what each observation did to the pile
   time: Bool,         // say how long the search took, on standard error
 } where page is none or not all, "--page and --all can't be used together"
 
@@ -48,11 +50,12 @@ fn usual_command(words: [Str]) -> Command? {
 
 fn usual_options(words: [Str]) -> Find? {
   match words {
-    [] => Find { page: none, all: false, time: false }
-    ["--all"] => Find { page: none, all: true, time: false }
+    [] => Find { page: none, all: false, steps: false, time: false }
+    ["--all"] => Find { page: none, all: true, steps: false, time: false }
     ["--page", number] => Find {
       page: try PageNumber.of(try number.parse_digits(10)),
       all: false,
+      steps: false,
       time: false,
     }
     else => none
@@ -84,8 +87,9 @@ const exhibit = Exhibit()
 
 fn find(words: [Text], options: Find) {
   // What's reported is a search of all the species, for just the observations that were made.
-  claim before report.search(collection: searched, observed: reported, view: view) {
+  claim before report.search(collection: searched, observed: reported, steps: counted, view: view) {
     searched.moths.size == species.count
+      and (counted is not none) == options.steps
       and (view is :everything) == options.all
       and (options.all or view == :page(options.page else 1))
       and any observations.parse(given) returned parsed { given == words and reported == parsed }
@@ -98,6 +102,7 @@ fn find(words: [Text], options: Find) {
 
   started = if options.time { Clock.monotonic() } else { none }
   piles = exhibit.collection.identify(observed)
+  steps = if options.steps { exhibit.collection.steps(observed) } else { none }
   if started is some(start) { Log.line("the search took {Clock.monotonic() - start}") }
 
   io.with_stdout(print => {
@@ -106,6 +111,7 @@ fn find(words: [Text], options: Find) {
       index => bundles.invent(index),
       observed,
       piles,
+      steps,
       options.view(),
       print,
     )

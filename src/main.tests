@@ -17,12 +17,19 @@ test "a run needs a command" with scenarios {
   })
 }
 
+test "the help shows a choice of traits, and the steps" with scenarios {
+  with_tool(() => {
+    expect run_command("--help").stdout.contains("find spotted gray/brown dusk/night oak --steps")
+  })
+}
+
 test "a command's help lists its options" with scenarios {
   expected = """
     usage: moths find [options] OBSERVATIONS...
     list the cards that fall for observations like oak or gray/brown, and explain the wrong ones
       --page N  show page N of each pile, at five cards a page (at least 1)
       --all     show every card that fell
+      --steps   show what each observation did to the pile
       --time    say how long the search took, on standard error
       -h, --help
     """
@@ -102,7 +109,8 @@ test "the usual command lines don't need cli" {
 
 test "a command line that's read without cli means the same to cli" {
   numbers = "0 1 007 +2 -3 1000001 9223372036854775807 9223372036854775808".words().list()
-  choices = numbers + "oak|Oak|purple||-|--|--all|--page|--time|--help".split('|').list()
+  choices =
+    numbers + "oak|Oak|oak/elm|purple||-|--|--all|--page|--steps|--time|--help".split('|').list()
   command = each("find", "card", "traits")
   for first in choices {
     for second in choices {

@@ -1,6 +1,6 @@
 // All the text that a user sees. Holes and cards are numbered from 1 here, and from 0 inside.
 import ./bundles { Bundles, moth_of }
-import ./collection { Collection, Pile, Piles, plain_false_drops, plain_matches }
+import ./collection { Collection, Pile, Piles, Step, plain_false_drops, plain_matches }
 import ./listing { hole_number, hole_numbers }
 import ./names
 import ./notches { Holes }
@@ -46,15 +46,59 @@ pub fn card(index: species.Index, moth: Moth) -> Text {
 }
 
 // What a search has to print, going by a plain check of the moths.
-pub spec fn plain_search(moths: [Moth], observed: [Observation], view: View) -> [u8] {
+pub spec fn plain_search(
+  moths: [Moth],
+  observed: [Observation],
+  shows_steps: Bool,
+  view: View,
+) -> [u8] {
   require moths.size <= species.count
 
   matches = plain_matches(moths, observed)
   false_drops = plain_false_drops(moths, observed)
   summary(moths.size, observed, matches.size + false_drops.size).bytes
+    + (if shows_steps { plain_steps(moths, observed) } else { [] })
     + plain_pile("TRUE MATCHES", moths, matches, [], view)
     + plain_pile("FALSE DROPS", moths, false_drops, observations.plain_named_traits(observed), view)
     + footer(max(matches.size, false_drops.size), view).bytes
+}
+
+spec fn plain_steps(moths: [Moth], observed: [Observation]) -> [u8] {
+  "\nSTEPS\n".bytes
+    + range_list(0, observed.size).flat_map(done => plain_step(moths, observed, done))
+}
+
+// What went in is what a search for the earlier observations drops. What fell is what a search
+// drops that has this one too.
+spec fn plain_step(moths: [Moth], observed: [Observation], done: Int) -> [u8] {
+  observation = observed.get(done) else return []
+  went_in =
+    plain_matches(moths, observed[..done]).size + plain_false_drops(moths, observed[..done]).size
+  matches = plain_matches(moths, observed[..done + 1]).size
+  false_drops = plain_false_drops(moths, observed[..done + 1]).size
+  step_text(done + 1, observation, went_in, matches, false_drops)
+}
+
+spec fn step_text(
+  number: Int,
+  observation: [Trait],
+  went_in: Int,
+  matches: Int,
+  false_drops: Int,
+) -> [u8] {
+  "  ".bytes
+    + signed_decimal(number)
+    + ". ".bytes
+    + observation.map(trait => trait.name).join("/")
+    + ": ".bytes
+    + decimal_with_commas(went_in)
+    + " went in, ".bytes
+    + decimal_with_commas(matches + false_drops)
+    + " fell (".bytes
+    + decimal_with_commas(matches)
+    + " true, ".bytes
+    + decimal_with_commas(false_drops)
+    + " false)\n".bytes
 }
 
 // A heading that has the pile's count, and an entry for each card that's in view.
@@ -96,18 +140,22 @@ pub simd fn search<E>(
   moth_at: pure fn(species.Index) -> Bundles,
   observed: [Observation],
   piles: Piles,
+  steps: List<Step>?,
   view: View,
   print: fn([u8]) fails E,
 ) -> ProofOnly<List<u8>> {
   proved require describes(moth_at, collection.moths), piles.answer(collection.moths, observed)
   claim never panics
-  claim if succeeds { result == plain_search(collection.moths, observed, view) }
+  claim if succeeds {
+    result == plain_search(collection.moths, observed, steps is not none, view)
+  }
 
   named = observations.named_traits(observed)
   var output = Spool(chunk_size)
   if view is :everything { output.expect_chunks(listing.entry_room(named)) }
   fallen_count = piles.matches.size + piles.false_drops.size
   output.add(summary(collection.deck.size, observed, fallen_count), print)
+  if steps is some(counts) { output.add(step_lines(collection, observed, counts), print) }
   add_pile(edit output, "TRUE MATCHES", collection.moths, moth_at, piles.matches, [], view, print)
   add_pile(
     edit output,
@@ -226,6 +274,24 @@ fn summary(deck_size: Size, observed: [Observation], fallen_count: Size) -> Text
   }
 
   text
+}
+
+// Says what each observation did to the pile.
+fn step_lines(collection: Collection, observed: [Observation], steps: [Step]) -> Text {
+  var text = "\nSTEPS\n", went_in = collection.deck.size
+  for done, step in steps {
+    text.add(step_line(done + 1, observed[done], went_in, step))
+    went_in = step.matches + step.false_drops
+  }
+
+  text
+}
+
+fn step_line(number: Int, observation: [Trait], went_in: Int, step: Step) -> Text {
+  word = observation.map(trait => trait.name).join("/")
+  fell = step.matches + step.false_drops
+  "  {number}. {word}: {went_in.with_commas()} went in, {fell.with_commas()} fell "
+    + "({step.matches.with_commas()} true, {step.false_drops.with_commas()} false)\n"
 }
 
 // Numbers every eighth hole of the edges that are drawn below it.

@@ -9,7 +9,12 @@ const stray = Moth {
 const summer_moth = Moth { traits: [:plain, :red, :tiny, :combed, :summer, :day, :moor, :oak] }
 const winter_moth = Moth { traits: [:plain, :red, :tiny, :combed, :winter, :day, :moor, :oak] }
 
-fn searched(moths: List<Moth>, observed: [Observation], view: View = :page(1)) -> Text {
+fn searched(
+  moths: List<Moth>,
+  observed: [Observation],
+  view: View = :page(1),
+  shows_steps: Bool = false,
+) -> Text {
   var output = List<u8>()
   collection = Collection(moths)
   piles = collection.identify(observed)
@@ -18,6 +23,7 @@ fn searched(moths: List<Moth>, observed: [Observation], view: View = :page(1)) -
     index => bundled(moths[index]),
     observed,
     piles,
+    if shows_steps { collection.steps(observed) } else { none },
     view,
     bytes => output.extend(bytes),
   )
@@ -74,6 +80,24 @@ test "the drawing has a row for each trait of each observation, and counts every
     """
 
   expect searched([stray], [[:gray, :brown], [:brown, :black]]).starts_with(expected)
+}
+
+test "the steps come after the warnings, go on once the pile is empty, and change nothing else" {
+  moths: List<Moth> = [stray, winter_moth, summer_moth]
+  observed: List<Observation> = [[:winter, :summer], [:summer], [:spring], [:tiny]]
+  expected = """
+    so none can be a true match.
+
+    STEPS
+      1. winter/summer: 3 went in, 3 fell (2 true, 1 false)
+      2. summer: 3 went in, 2 fell (1 true, 1 false)
+      3. spring: 2 went in, 0 fell (0 true, 0 false)
+      4. tiny: 0 went in, 0 fell (0 true, 0 false)
+    """
+
+  (before, some(after)) = searched(moths, observed).cut_text("so none can be a true match.")
+    else panic("there's a warning")
+  expect searched(moths, observed, shows_steps: true) == "{before}{expected}{after}"
 }
 
 // Seven true matches, and then eleven false drops. Returns the lines that say what's shown.
