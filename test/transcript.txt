@@ -1,0 +1,419 @@
+$ moths find spotted gray/brown dusk/night oak --steps
+hole        1       9       17      25      33      41      49      57
+spotted     ......|..........................|...................|..|.......
+gray        ...........||.............|...........|.........................
+/brown      .|.....|.............................|......|...................
+dusk        .|......................|....................|.|................
+/night      ........|......................|......|..............|..........
+oak         |..........|..................|...|.............................
+needles     ||....|||..||...........|.|...||.||..||.....||.|.....|..|.......
+
+20 needles went through 1,000,000 cards, and 630 fell out.
+
+STEPS
+  1. spotted: 1,000,000 went in, 91,066 fell (83,282 true, 7,784 false)
+  2. gray/brown: 91,066 went in, 15,179 fell (13,836 true, 1,343 false)
+  3. dusk/night: 15,179 went in, 8,330 fell (6,963 true, 1,367 false)
+  4. oak: 8,330 went in, 630 fell (302 true, 328 false)
+
+TRUE MATCHES: 302 (showing 1 to 5)
+
+#5335 Ceratogaster angusticornis
+  spotted gray giant threadlike winter dusk meadow oak
+
+#10355 Phyllogaster quadrimacula
+  spotted brown medium combed spring dusk orchard oak
+
+#12559 Sphinocampa longipuncta
+  spotted brown large threadlike autumn dusk hedgerow oak
+
+#13858 Pachycampa fragililinea
+  spotted brown giant combed spring dusk dunes oak
+
+#16212 Lophobia unipicta
+  spotted brown giant threadlike spring dusk garden oak
+
+FALSE DROPS: 328 (showing 1 to 5)
+
+#4910 Lithophila alticornis
+  spotted gray small combed winter night orchard willow
+  spotted: yes, which cut holes 7 34 54 57
+  gray: yes, which cut holes 12 13 27 39
+  brown: NO, and the card hung on at holes 2 8 38 45
+  dusk: NO, and the card hung on at holes 2 46
+  night: yes, which cut holes 9 32 39 54
+  oak: NO, it has willow instead, but
+    hole  1 was cut by small
+    hole 12 was cut by gray and orchard
+    hole 31 was cut by combed
+    hole 35 was cut by orchard
+
+#5383 Selenoptera paucilinea
+  spotted brown small feathery summer night moor pine
+  spotted: yes, which cut holes 7 34 54 57
+  gray: NO, and the card hung on at holes 13 27
+  brown: yes, which cut holes 2 8 38 45
+  dusk: NO, and the card hung on at holes 46 48
+  night: yes, which cut holes 9 32 39 54
+  oak: NO, it has pine instead, but
+    hole  1 was cut by small
+    hole 12 was cut by pine
+    hole 31 was cut by feathery
+    hole 35 was cut by summer
+
+#10603 Acrochroa stellivena
+  spotted gray large combed winter dusk orchard dock
+  spotted: yes, which cut holes 7 34 54 57
+  gray: yes, which cut holes 12 13 27 39
+  brown: NO, and the card hung on at holes 8 38 45
+  dusk: yes, which cut holes 2 25 46 48
+  night: NO, and the card hung on at holes 9 32
+  oak: NO, it has dock instead, but
+    hole  1 was cut by dock
+    hole 12 was cut by gray and orchard
+    hole 31 was cut by combed
+    hole 35 was cut by orchard
+
+#15027 Calligaster stellimargo
+  spotted gray small combed summer dusk moor grass
+  spotted: yes, which cut holes 7 34 54 57
+  gray: yes, which cut holes 12 13 27 39
+  brown: NO, and the card hung on at holes 8 38 45
+  dusk: yes, which cut holes 2 25 46 48
+  night: NO, and the card hung on at hole 9
+  oak: NO, it has grass instead, but
+    hole  1 was cut by small
+    hole 12 was cut by gray
+    hole 31 was cut by combed
+    hole 35 was cut by summer
+
+#15629 Cryptomorpha rotundidorsa
+  spotted orange giant combed winter night heath oak
+  spotted: yes, which cut holes 7 34 54 57
+  gray: NO, it has orange instead, but
+    hole 12 was cut by giant and oak
+    hole 13 was cut by winter
+    hole 27 was cut by giant
+    hole 39 was cut by night
+  brown: NO, and the card hung on at holes 2 8 38 45
+  dusk: NO, and the card hung on at holes 2 46 48
+  night: yes, which cut holes 9 32 39 54
+  oak: yes, which cut holes 1 12 31 35
+
+Page 1 of 66. For more, use --page 2 or --all.
+$ moths find eyed green night birch --steps --page 3
+hole        1       9       17      25      33      41      49      57
+eyed        ......................................|....|...|......|.........
+green       |...|.....|.....................|...............................
+night       ........|......................|......|..............|..........
+birch       .................|...|......................|...........|.......
+needles     |...|...|.|......|...|.........||.....|....||..|.....||.|.......
+
+15 needles went through 1,000,000 cards, and 84 fell out.
+
+STEPS
+  1. eyed: 1,000,000 went in, 101,172 fell (83,522 true, 17,650 false)
+  2. green: 101,172 went in, 8,002 fell (7,130 true, 872 false)
+  3. night: 8,002 went in, 2,067 fell (1,770 true, 297 false)
+  4. birch: 2,067 went in, 84 fell (77 true, 7 false)
+
+TRUE MATCHES: 77 (showing 11 to 15)
+
+#86271 Dendrothrix tripalpis
+  eyed green medium clubbed spring night garden birch
+
+#86682 Eurymima mollicosta
+  eyed green giant feathery summer night hedgerow birch
+
+#105341 Ceratonota falcicollis
+  eyed green tiny feathery summer night riverbank birch
+
+#108884 Stenodora crassipuncta
+  eyed green giant threadlike autumn night heath birch
+
+#121117 Dendrocera spinifrons
+  eyed green tiny feathery winter night dunes birch
+
+FALSE DROPS: 7 (the last is on page 2)
+
+Page 3 of 16. For more, use --page 4 or --all.
+$ moths find Eyed/eyed GREEN/blue/green night blue/green birch/willow/oak tiny feathery spring --all
+hole        1       9       17      25      33      41      49      57
+eyed        ......................................|....|...|......|.........
+green       |...|.....|.....................|...............................
+/blue       ......|..|...................|............|.....................
+night       ........|......................|......|..............|..........
+birch       .................|...|......................|...........|.......
+/willow     .........|..............|......................|........|.......
+/oak        |..........|..................|...|.............................
+tiny        .....|..........|.........................|..........|..........
+feathery    ..|...........................|..........|.....................|
+spring      .......................|.......................|............||..
+needles     |.|.|||.||||....||...|.||....||||.|...|..||||..|.....||.|...||.|
+
+31 needles went through 1,000,000 cards, and 9 fell out.
+
+TRUE MATCHES: 6
+
+#55916 Tricholepis denticollis
+  eyed green tiny feathery spring night farmland willow
+
+#210715 Protostigma obtusipes
+  eyed blue tiny feathery spring night heath willow
+
+#415757 Lithopoda unicosta
+  eyed blue tiny feathery spring night woodland birch
+
+#662951 Mesopoda latifascia
+  eyed green tiny feathery spring night farmland birch
+
+#694452 Cyclocera tenuimargo
+  eyed blue tiny feathery spring night marsh birch
+
+#865749 Hylocampa quadrinotata
+  eyed blue tiny feathery spring night garden birch
+
+FALSE DROPS: 3
+
+#164585 Xylomima fragilicornis
+  eyed green tiny feathery spring night orchard dock
+  eyed: yes, which cut holes 39 44 48 55
+  green: yes, which cut holes 1 5 11 33
+  blue: NO, and the card hung on at holes 7 10 30
+  night: yes, which cut holes 9 32 39 54
+  birch: NO, and the card hung on at holes 18 22 45
+  willow: NO, and the card hung on at holes 10 25
+  oak: NO, it has dock instead, but
+    hole  1 was cut by green and dock
+    hole 12 was cut by orchard
+    hole 31 was cut by feathery
+    hole 35 was cut by orchard
+  tiny: yes, which cut holes 6 17 43 54
+  feathery: yes, which cut holes 3 31 42 64
+  spring: yes, which cut holes 24 48 61 62
+
+#603657 Trichoptera pulchricosta
+  eyed green tiny feathery spring night orchard moss
+  eyed: yes, which cut holes 39 44 48 55
+  green: yes, which cut holes 1 5 11 33
+  blue: NO, and the card hung on at holes 7 30
+  night: yes, which cut holes 9 32 39 54
+  birch: NO, and the card hung on at holes 18 22 57
+  willow: NO, and the card hung on at holes 25 57
+  oak: NO, it has moss instead, but
+    hole  1 was cut by green
+    hole 12 was cut by orchard
+    hole 31 was cut by feathery
+    hole 35 was cut by orchard
+  tiny: yes, which cut holes 6 17 43 54
+  feathery: yes, which cut holes 3 31 42 64
+  spring: yes, which cut holes 24 48 61 62
+
+#939828 Pachyphora fragilivena
+  eyed red small feathery spring night orchard thistle
+  eyed: yes, which cut holes 39 44 48 55
+  green: NO, and the card hung on at holes 5 11 33
+  blue: NO, it has red instead, but
+    hole  7 was cut by thistle
+    hole 10 was cut by red
+    hole 30 was cut by small
+    hole 43 was cut by red
+  night: yes, which cut holes 9 32 39 54
+  birch: NO, and the card hung on at holes 18 22 45 57
+  willow: NO, and the card hung on at holes 25 57
+  oak: NO, it has thistle instead, but
+    hole  1 was cut by small
+    hole 12 was cut by orchard
+    hole 31 was cut by feathery
+    hole 35 was cut by orchard
+  tiny: NO, it has small instead, but
+    hole  6 was cut by small
+    hole 17 was cut by thistle
+    hole 43 was cut by red
+    hole 54 was cut by night
+  feathery: yes, which cut holes 3 31 42 64
+  spring: yes, which cut holes 24 48 61 62
+$ moths find gray/brown brown/black eyed oak --page 2 --steps
+hole        1       9       17      25      33      41      49      57
+gray        ...........||.............|...........|.........................
+/brown      .|.....|.............................|......|...................
+brown       .|.....|.............................|......|...................
+/black      .................................|........|..............|....|.
+eyed        ......................................|....|...|......|.........
+oak         |..........|..................|...|.............................
+needles     ||.....|...||.............|...|..||..||...|||..|......|..|....|.
+
+18 needles went through 1,000,000 cards, and 427 fell out.
+
+STEPS
+  1. gray/brown: 1,000,000 went in, 187,195 fell (167,300 true, 19,895 false)
+  2. brown/black: 187,195 went in, 85,994 fell (83,867 true, 2,127 false)
+  3. eyed: 85,994 went in, 7,937 fell (6,977 true, 960 false)
+  4. oak: 7,937 went in, 427 fell (279 true, 148 false)
+
+TRUE MATCHES: 279 (showing 6 to 10)
+
+#16567 Xylocera quadrifrons
+  eyed brown small threadlike autumn day dunes oak
+
+#17341 Dendromene falcicollis
+  eyed brown giant threadlike summer dusk orchard oak
+
+#21449 Callinota serinotata
+  eyed brown large combed spring dusk orchard oak
+
+#23073 Sphinobia laxifera
+  eyed brown large threadlike autumn day garden oak
+
+#25666 Hololoba unicollis
+  eyed brown large combed summer night dunes oak
+
+FALSE DROPS: 148 (showing 6 to 10)
+
+#32646 Dendrodora fragilipalpis
+  eyed black giant combed winter dawn riverbank oak
+  gray: NO, it has black instead, but
+    hole 12 was cut by giant and oak
+    hole 13 was cut by winter
+    hole 27 was cut by giant
+    hole 39 was cut by eyed
+  brown: NO, and the card hung on at holes 2 38 45
+  black: yes, which cut holes 34 43 58 63
+  eyed: yes, which cut holes 39 44 48 55
+  oak: yes, which cut holes 1 12 31 35
+
+#33078 Dasypoda nudivena
+  eyed brown small combed summer day riverbank pine
+  gray: NO, and the card hung on at holes 13 27
+  brown: yes, which cut holes 2 8 38 45
+  black: NO, and the card hung on at holes 34 43 63
+  eyed: yes, which cut holes 39 44 48 55
+  oak: NO, it has pine instead, but
+    hole  1 was cut by small
+    hole 12 was cut by pine
+    hole 31 was cut by combed
+    hole 35 was cut by summer
+
+#34214 Hemigaster angustigera
+  eyed brown small feathery summer night marsh ragwort
+  gray: NO, and the card hung on at holes 13 27
+  brown: yes, which cut holes 2 8 38 45
+  black: NO, and the card hung on at holes 34 43 58 63
+  eyed: yes, which cut holes 39 44 48 55
+  oak: NO, it has ragwort instead, but
+    hole  1 was cut by small
+    hole 12 was cut by ragwort
+    hole 31 was cut by feathery
+    hole 35 was cut by summer
+
+#44454 Actinoneura unidorsa
+  eyed brown giant combed summer dusk hedgerow dock
+  gray: NO, and the card hung on at hole 13
+  brown: yes, which cut holes 2 8 38 45
+  black: NO, and the card hung on at holes 34 63
+  eyed: yes, which cut holes 39 44 48 55
+  oak: NO, it has dock instead, but
+    hole  1 was cut by dock
+    hole 12 was cut by giant
+    hole 31 was cut by combed
+    hole 35 was cut by summer
+
+#74662 Mesodesma setipicta
+  eyed brown giant clubbed summer night heath dock
+  gray: NO, and the card hung on at hole 13
+  brown: yes, which cut holes 2 8 38 45
+  black: NO, and the card hung on at holes 34 43 58 63
+  eyed: yes, which cut holes 39 44 48 55
+  oak: NO, it has dock instead, but
+    hole  1 was cut by dock
+    hole 12 was cut by giant
+    hole 31 was cut by heath
+    hole 35 was cut by summer
+
+Page 2 of 56. For more, use --page 3 or --all.
+$ moths find gray/brown brown/black black/gray dusk/night eyed
+hole        1       9       17      25      33      41      49      57
+gray        ...........||.............|...........|.........................
+/brown      .|.....|.............................|......|...................
+brown       .|.....|.............................|......|...................
+/black      .................................|........|..............|....|.
+black       .................................|........|..............|....|.
+/gray       ...........||.............|...........|.........................
+dusk        .|......................|....................|.|................
+/night      ........|......................|......|..............|..........
+eyed        ......................................|....|...|......|.........
+needles     .|.....||..||...........|.|....|.|...||...||||.|.....||..|....|.
+
+20 needles went through 1,000,000 cards, and 383 fell out.
+No moth has more than one color, so none can be a true match.
+
+TRUE MATCHES: 0
+
+FALSE DROPS: 383 (showing 1 to 5)
+
+#26 Aerophora spinifascia
+  eyed black giant feathery winter dusk moor bramble
+  gray: NO, it has black instead, but
+    hole 12 was cut by giant
+    hole 13 was cut by winter
+    hole 27 was cut by giant
+    hole 39 was cut by eyed
+  brown: NO, and the card hung on at holes 8 38 45
+  black: yes, which cut holes 34 43 58 63
+  dusk: yes, which cut holes 2 25 46 48
+  night: NO, and the card hung on at holes 9 32 54
+  eyed: yes, which cut holes 39 44 48 55
+
+#7824 Lasiopasta curvinotata
+  eyed black giant feathery winter dusk meadow dock
+  gray: NO, it has black instead, but
+    hole 12 was cut by giant
+    hole 13 was cut by winter
+    hole 27 was cut by giant and dock
+    hole 39 was cut by eyed
+  brown: NO, and the card hung on at holes 8 38 45
+  black: yes, which cut holes 34 43 58 63
+  dusk: yes, which cut holes 2 25 46 48
+  night: NO, and the card hung on at holes 9 32 54
+  eyed: yes, which cut holes 39 44 48 55
+
+#11454 Trichothrix unidorsa
+  eyed brown giant feathery winter night dunes ivy
+  gray: NO, it has brown instead, but
+    hole 12 was cut by giant
+    hole 13 was cut by winter
+    hole 27 was cut by giant
+    hole 39 was cut by eyed and night
+  brown: yes, which cut holes 2 8 38 45
+  black: NO, and the card hung on at holes 34 43 58 63
+  dusk: NO, and the card hung on at holes 25 46
+  night: yes, which cut holes 9 32 39 54
+  eyed: yes, which cut holes 39 44 48 55
+
+#12511 Ceratomene spinigutta
+  eyed black giant combed winter night garden heather
+  gray: NO, it has black instead, but
+    hole 12 was cut by giant
+    hole 13 was cut by winter
+    hole 27 was cut by giant
+    hole 39 was cut by eyed and night
+  brown: NO, and the card hung on at holes 2 8 38
+  black: yes, which cut holes 34 43 58 63
+  dusk: NO, and the card hung on at holes 2 25 46
+  night: yes, which cut holes 9 32 39 54
+  eyed: yes, which cut holes 39 44 48 55
+
+#13160 Dendronota flexicornis
+  eyed black giant clubbed winter night moor nettle
+  gray: NO, it has black instead, but
+    hole 12 was cut by giant
+    hole 13 was cut by winter
+    hole 27 was cut by giant
+    hole 39 was cut by eyed and night
+  brown: NO, and the card hung on at holes 2 8 38
+  black: yes, which cut holes 34 43 58 63
+  dusk: NO, and the card hung on at holes 2 25
+  night: yes, which cut holes 9 32 39 54
+  eyed: yes, which cut holes 39 44 48 55
+
+Page 1 of 77. For more, use --page 2 or --all.
