@@ -4,6 +4,7 @@
 It knows only what the program prints: the code book, and each species' traits.
 """
 import hashlib
+import itertools
 import os
 import re
 import subprocess
@@ -38,13 +39,24 @@ def holes_of(traits):
     return sorted({hole for trait in traits for hole in code[trait]})
 
 
+def observations(wanted):
+    return [word.split("/") for word in wanted]
+
+
+def named_traits(wanted):
+    return list(dict.fromkeys("/".join(wanted).split("/")))
+
+
 def check_summary(wanted, summary, fallen_count):
-    needles = holes_of(wanted)
-    assert read_edges(summary, "|") == [(trait, code[trait]) for trait in wanted] + [("needles", needles)]
+    needles = holes_of(named_traits(wanted))
+    rows = [(label, code[label.lstrip("/")]) for label in re.findall(r"/?\w+", " ".join(wanted))]
+    assert read_edges(summary, "|") == rows + [("needles", needles)]
     assert f"\n{len(needles)} needles went through 1,000,000 cards, and {fallen_count:,} fell out.\n" in summary
 
-    asked = [features[trait] for trait in wanted]
-    clashes = [feature for feature in dict.fromkeys(features.values()) if asked.count(feature) > 1]
+    common = {feature: set(code) for feature in features.values()}
+    for offered in observations(wanted):
+        common[features[offered[0]]] &= set(offered)
+    clashes = [feature for feature, traits in common.items() if not traits]
     assert re.findall(r"No moth has more than one (.*), so none", summary) == clashes
 
 
@@ -90,21 +102,19 @@ all_traits = [union(trait_bits, traits.split()) for traits in species]
 all_notches = [union(hole_bits, traits.split()) for traits in species]
 
 
-def check_explanation(wanted, own, why):
-    """Each needle has to be put down to traits that the moth has, and that notch that hole."""
-    explained = set()
-    for trait, holes in re.findall(r"(\w+): yes, which cut holes (.*)", why):
-        assert trait in own and [int(hole) for hole in holes.split()] == code[trait]
-        explained.update(code[trait])
+def verdict(trait, own):
+    """A needle is put down to just the traits that the moth has, and that notch that hole."""
+    if trait in own:
+        return f"  {trait}: yes, which cut holes {' '.join(map(str, code[trait]))}\n"
 
-    for hole, traits in re.findall(r"hole +(\d+) was cut by (.*)", why):
-        assert traits.split(" and ") == [trait for trait in own if int(hole) in code[trait]]
-        explained.add(int(hole))
+    cutters = {hole: [cutter for cutter in own if hole in code[cutter]] for hole in code[trait]}
+    uncut = [str(hole) for hole in sorted(cutters) if not cutters[hole]]
+    if uncut:
+        return f"  {trait}: NO, and the card hung on at hole{'s' * (len(uncut) > 1)} {' '.join(uncut)}\n"
 
-    assert explained == {hole for trait in wanted for hole in code[trait]}
-    assert re.findall(r"(\w+): NO", why) == [trait for trait in wanted if trait not in own]
-    for trait, actual in re.findall(r"(\w+): NO, it has (\w+) instead", why):
-        assert actual in own and features[actual] == features[trait]
+    [actual] = [other for other in own if features[other] == features[trait]]
+    lines = [f"    hole {hole:2} was cut by {' and '.join(blamed)}\n" for hole, blamed in cutters.items()]
+    return f"  {trait}: NO, it has {actual} instead, but\n" + "".join(lines)
 
 
 def last_page(pile):
@@ -134,19 +144,36 @@ def check_pages(wanted, piles):
         assert re.findall(r"^Page .*", text, re.M) == ([more] if page < max(last_pages) else [])
 
 
-def check_search(wanted):
-    asked, needles = union(trait_bits, wanted), union(hole_bits, wanted)
-    right = [number for number, own in enumerate(all_traits, 1) if own & asked == asked]
-    notched = {number for number, cut in enumerate(all_notches, 1) if cut & needles == needles}
+def plain_search(wanted):
+    """Returns the numbers of the true matches and of all that fell, and what --steps has to add."""
+    right = fallen = range(1, 1_000_001)
+    steps = "\nSTEPS\n"
+    for step, offered in enumerate(observations(wanted), 1):
+        asked, gathered = union(trait_bits, offered), set()
+        right = [number for number in right if all_traits[number - 1] & asked]
+        for needles in [hole_bits[trait] for trait in offered]:
+            gathered.update(number for number in fallen if all_notches[number - 1] & needles == needles)
+        steps += f"  {step}. {'/'.join(offered)}: {len(fallen):,} went in, {len(gathered):,} fell "
+        steps += f"({len(right):,} true, {len(gathered) - len(right):,} false)\n"
+        fallen = gathered
+    return right, fallen, steps
 
+
+def check_search(wanted):
+    right, fallen, steps = plain_search(wanted)
     matches, false_drops = find_all(wanted)
     assert [card[0] for card in matches] == right, wanted
-    assert [card[0] for card in false_drops] == sorted(notched - set(right)), wanted
+    assert [card[0] for card in false_drops] == sorted(fallen - set(right)), wanted
     for number, _, traits, _ in matches + false_drops:
         assert traits == species[number - 1]
+    named = named_traits(wanted)
     for _, _, traits, why in false_drops:
-        check_explanation(wanted, traits.split(), why)
+        assert why == "".join(verdict(trait, traits.split()) for trait in named)
     check_pages(wanted, [matches, false_drops])
+
+    for options in [[], ["--page", "2"], ["--all", "--time"]]:
+        expected = moths("find", *wanted, *options).stdout.replace("\nTRUE", steps + "\nTRUE")
+        assert moths("find", *wanted, *options, "--steps").stdout == expected, wanted
 
 
 def check_card(number):
@@ -167,6 +194,19 @@ for number in [1, 64, 65, 1_000_000]:
     check_search(species[number - 1].split())
     check_search(species[number - 1].split()[3:7])
 
+check_search("spotted gray/brown dusk/night oak".split())
+check_search("gray/brown brown/black eyed".split())
+check_search("gray/brown brown/black black/gray dusk/night dawn/day".split())
+
+# Each of these words offers every trait of its feature.
+any_trait = ["/".join(traits) for _, traits in itertools.groupby(code, features.get)]
+check_search(["eyed", "green", "oak", *any_trait])
+
+# The largest search that's allowed has 100 observations, each with nearly every food plant.
+foods = any_trait[-1].split("/")
+largest = ["/".join(offered) for size in [24, 23, 22] for offered in itertools.combinations(foods, size)][:100]
+check_search(["eyed", "green", *largest[:1:-1]])
+
 # However it's asked, the same question gets the same answer.
 answer = moths("find", "eyed", "green").stdout
 for words in ["eyed green", "EYED Green eyed", "eyed green --time", "--page 1 eyed green"]:
@@ -176,9 +216,16 @@ assert [[card[:3] for card in pile] for pile in find_all(["green", "eyed"])] == 
 ]
 
 
-def search_ms(trait):
-    return float(re.fullmatch(r"the search took ([\d.]+)ms\n", moths("find", trait, "--time").stderr)[1])
+def search_ms(*words):
+    """The best of five allows for a busy machine."""
+    logs = [moths("find", *words, "--time").stderr for _ in range(5)]
+    return min(float(re.fullmatch(r"the search took ([\d.]+)ms\n", log)[1]) for log in logs)
 
 
-# One common trait is the slowest kind of search. The best of five allows for a busy machine.
-assert min(search_ms("dawn") for _ in range(5)) < 25
+assert search_ms("dawn") < 25
+
+# The build that scripts get is over ten times slower than the one from `stet build`.
+assert search_ms(*any_trait) < 150
+
+# The steps cost about one more search. A search for each of them would cost fifty.
+assert search_ms(*largest, "--steps") < 10 * search_ms(*largest)
