@@ -4,7 +4,7 @@ part proofs/collection
 import ./blocks { Block, block_cards, is_set, word_bits }
 import ./deck { Deck }
 import ./notches
-import ./observations { Observation, is_match }
+import ./observations { Observation, has_any, is_match }
 import ./species { Moth }
 import ./traits { Trait }
 
@@ -91,6 +91,13 @@ spec fn Search.finds(self, kind: Kind, card: Int) -> Bool {
   }
 }
 
+// The search for just the first `count` observations.
+spec fn Search.first(self, count: Int) -> Search {
+  require 0 <= count <= @observed.size
+
+  Search { collection: @collection, observed: @observed[..count] }
+}
+
 // The cards from `start` up to `end` in the deck that belong in a pile.
 spec fn Search.found(self, kind: Kind, start: Int, end: Int) -> [Int] {
   range_list(start, end).filter(card => @finds(kind, card))
@@ -124,22 +131,68 @@ inline fn Search.sort_block(self, number: Size) -> Fallen {
   }
 
   var fallen = blocks.first_bits(@collection.deck.size - number * block_cards)
-  for observation in @observed {
+  for done, observation in @observed {
+    invariant @first(done).are_fallen(fallen, number)
+
+    spec before = fallen
     fallen = @collection.falling(fallen, number, observation)
-    if blocks.is_empty(fallen) { return Fallen { matches: fallen, false_drops: fallen } }
+    proof fallen_after(self, done, number, before, fallen)
+    if blocks.is_empty(fallen) {
+      proof nothing_falls_later(self, done + 1, @observed.size, number, fallen)
+      return Fallen { matches: fallen, false_drops: fallen }
+    }
   }
 
+  prove @are_fallen(fallen, number)
   var matches = fallen
-  for observation in @observed { matches = @collection.matching(matches, number, observation) }
+  for done, observation in @observed {
+    invariant every position in 0..block_cards {
+      is_set(matches, position)
+        == (is_set(fallen, position)
+          and @first(done).finds(:matches, number * block_cards + position))
+    }
+
+    matches = @collection.matching(matches, number, observation)
+    proof one_more_observation(@collection.moths, @observed, done)
+  }
+
+  proof matches_fall(@collection.moths, @observed)
   Fallen { matches, false_drops: blocks.difference(fallen, matches) }
+}
+
+// Whether `kept` has just those of some cards of block `number` whose moths pass the test.
+spec fn Collection.keeps(
+  self,
+  cards: Block,
+  kept: Block,
+  number: Size,
+  passes: fn(Moth) -> Bool,
+) -> Bool {
+  every position in 0..block_cards {
+    card = number * block_cards + position
+    if card < @moths.size {
+      is_set(kept, position) == (is_set(cards, position) and passes(@moths[card]))
+    } else {
+      is_set(cards, position) or not is_set(kept, position)
+    }
+  }
 }
 
 // Needles some cards of block `number` for one trait at a time, and gathers whatever falls.
 inline fn Collection.falling(self, cards: Block, number: Size, offered: [Trait]) -> Block {
   proved require number < blocks.block_count(@deck.size)
+  claim @keeps(cards, result, number, moth => is_notched_for_any(moth, offered))
+
+  prove every index, moth in @moths {
+    every trait: Trait {
+      @deck.falls(index, notches.of_trait(trait)) == is_notched_for(moth, trait)
+    }
+  }
 
   var gathered = blocks.no_bits()
-  for trait in offered {
+  for done, trait in offered {
+    invariant @keeps(cards, gathered, number, moth => is_notched_for_any(moth, offered[..done]))
+
     blocks.gather(edit gathered, @deck.shake(cards, number, notches.of_trait(trait)))
   }
 
@@ -149,14 +202,12 @@ inline fn Collection.falling(self, cards: Block, number: Size, offered: [Trait])
 // Returns those of some cards of block `number` that really have one of the traits.
 inline fn Collection.matching(self, cards: Block, number: Size, offered: [Trait]) -> Block {
   proved require number < blocks.block_count(@deck.size)
-  claim every position in 0..block_cards {
-    card = number * block_cards + position
-    is_set(result, position)
-      == (is_set(cards, position) and any trait in offered { is_set(@by_trait[Int(trait)], card) })
-  }
+  claim @keeps(cards, result, number, moth => has_any(moth, offered))
 
   var gathered = blocks.no_bits()
-  for trait in offered {
+  for done, trait in offered {
+    invariant @keeps(cards, gathered, number, moth => has_any(moth, offered[..done]))
+
     var having = cards
     blocks.keep_common(edit having, @by_trait[Int(trait)], number)
     blocks.gather(edit gathered, having)
@@ -283,24 +334,90 @@ pub simd fn Pile.cards(self, start: Size, end: Size) -> List<Size> {
 // What was left in the pile after an observation.
 pub data Step { matches: Size, false_drops: Size }
 
+// Whether each step has the counts of a plain check for just the observations so far.
+pub spec fn are_steps(steps: [Step], moths: [Moth], observed: [Observation]) -> Bool {
+  steps.size == observed.size and every last, step in steps {
+    step.matches == plain_matches(moths, observed[..last + 1]).size
+      and step.false_drops == plain_false_drops(moths, observed[..last + 1]).size
+  }
+}
+
 // Counts the piles after each observation. One pass does it, where a search for each would needle
 // the first observations again and again.
 pub simd fn Collection.steps(self, observed: [Observation]) -> List<Step> {
+  claim never panics
+  claim terminates
+  claim are_steps(result, @moths, observed)
+
+  search = Search { collection: self, observed }
   var steps = List.filled(observed.size, Step { matches: 0, false_drops: 0 })
-  for number in 0..blocks.block_count(@deck.size) { @count_block(edit steps, number, observed) }
+  for number in 0..blocks.block_count(@deck.size) {
+    invariant steps.size == observed.size
+    invariant every last, step in steps { search.first(last + 1).is_counted(step, number) }
+
+    search.count_block(edit steps, number)
+  }
+
+  prove every last, step in steps {
+    step.matches == plain_matches(@moths, observed[..last + 1]).size
+      and step.false_drops == plain_false_drops(@moths, observed[..last + 1]).size
+  } by {
+    all_are_counted(search.first(last + 1), step)
+  }
+
   steps
 }
 
+// Whether the step has the counts of the blocks before block `number`.
+spec fn Search.is_counted(self, step: Step, number: Int) -> Bool {
+  opaque
+  step.matches == @found_before_block(:matches, number).size
+    and step.false_drops == @found_before_block(:false_drops, number).size
+}
+
 // Adds the cards of block `number` to each step.
-inline fn Collection.count_block(self, edit steps: [Step], number: Size, observed: [Observation]) {
-  var fallen = blocks.first_bits(@deck.size - number * block_cards)
+inline fn Search.count_block(self, edit steps: [Step], number: Size) {
+  proved require number < blocks.block_count(@collection.deck.size), steps.size == @observed.size
+  proved require every last, step in steps { @first(last + 1).is_counted(step, number) }
+  claim never panics
+  claim terminates
+  claim every last, step in steps { @first(last + 1).is_counted(step, number + 1) }
+
+  var fallen = blocks.first_bits(@collection.deck.size - number * block_cards)
   var matches = fallen
-  for done, observation in observed {
-    fallen = @falling(fallen, number, observation)
-    if blocks.is_empty(fallen) { return }
-    matches = @matching(matches, number, observation)
-    steps[done].matches += blocks.count(matches)
-    steps[done].false_drops += blocks.count(blocks.difference(fallen, matches))
+  for done, observation in @observed {
+    invariant @first(done).are_fallen(fallen, number)
+    invariant @first(done).are_found(:matches, matches, number)
+    invariant every last in 0..done { @first(last + 1).is_counted(steps[last], number + 1) }
+    invariant every last in done..steps.size { @first(last + 1).is_counted(steps[last], number) }
+
+    spec went_in = fallen
+    fallen = @collection.falling(fallen, number, observation)
+    proof fallen_after(self, done, number, went_in, fallen)
+    if blocks.is_empty(fallen) {
+      prove every last in done..steps.size {
+        @first(last + 1).is_counted(steps[last], number + 1)
+      } by {
+        nothing_falls_later(self, done + 1, last + 1, number, fallen)
+        empty_block_is_counted(@first(last + 1), steps[last], number)
+      }
+
+      return
+    }
+
+    spec matched = matches
+    matches = @collection.matching(matches, number, observation)
+    false_drops = blocks.difference(fallen, matches)
+    proof {
+      matches_after(self, done, number, matched, matches)
+      the_rest_are_false(@first(done + 1), number, fallen, matches, false_drops)
+      block_is_counted(@first(done + 1), steps[done], number, matches, false_drops)
+    }
+
+    steps[done] = Step {
+      matches: steps[done].matches + blocks.count(matches),
+      false_drops: steps[done].false_drops + blocks.count(false_drops),
+    }
   }
 }
 
@@ -328,4 +445,11 @@ pub spec fn is_notched_for(moth: Moth, trait: Trait) -> Bool {
   every hole in 0..notches.hole_count {
     if has_bit(notches.of_trait(trait), hole) { notches.cuts(moth.traits, hole) }
   }
+}
+
+// No card is in both piles, and before any observation they're all still in.
+pub proof fn piles_fit_the_deck(moths: [Moth], observed: [Observation]) {
+  fallen_count = plain_matches(moths, observed).size + plain_false_drops(moths, observed).size
+  claim fallen_count <= moths.size
+  claim if observed.size == 0 { fallen_count == moths.size }
 }

@@ -82,9 +82,9 @@ pub spec fn culprit_list(hole: Hole, culprits: Culprits) -> [Trait] {
   picked(suspects(hole), culprits)
 }
 
-spec fn picked(traits: [Trait], bits: u64) -> [Trait] {
-  last = traits.last() else return []
-  picked(traits[..traits.size - 1], bits) + if has_bit(bits, traits.size - 1) { [last] } else { [] }
+spec fn picked<T: Exact>(items: [T], bits: u64) -> [T] {
+  last = items.last() else return []
+  picked(items[..items.size - 1], bits) + if has_bit(bits, items.size - 1) { [last] } else { [] }
 }
 
 pub fn name_culprits(hole: Hole, culprits: Culprits) -> List<Trait> {
@@ -153,6 +153,13 @@ fn culprits_among(own: [Trait], hole: Hole) -> Culprits {
 
 const shares = Shares()
 
+// Whether just the uncut holes have nothing to blame.
+pub spec fn shows_uncut(blamed: Blame, moth: Moth, wanted: Trait) -> Bool {
+  every needle, hole in notches.holes_of(wanted) {
+    (blamed[needle] != 0) == notches.cuts(moth.traits, hole)
+  }
+}
+
 // Accounts for all of the wanted trait's needles at once.
 pub inline fn blame(moth: Bundles, wanted: Trait) -> Blame {
   claim every needle, cut in explain(moth_of(moth), wanted) {
@@ -160,6 +167,7 @@ pub inline fn blame(moth: Bundles, wanted: Trait) -> Blame {
   }
 
   claim every needle, hole in notches.holes_of(wanted) { result[needle] < culprit_sets(hole) }
+  claim shows_uncut(result, moth_of(moth), wanted)
 
   var total = [Culprits(0); notches_per_trait]
   spec var blamed: [Trait] = []
@@ -173,6 +181,7 @@ pub inline fn blame(moth: Bundles, wanted: Trait) -> Blame {
   }
 
   prove blamed == moth_of(moth).traits
+  proof blame_shows_uncut(total, moth_of(moth), wanted)
   prove every needle, hole in notches.holes_of(wanted) {
     total[needle] < 1 << suspects(hole).size
       and culprit_list(hole, total[needle]) == cutters(moth_of(moth), hole)
@@ -187,7 +196,13 @@ pub inline fn blame(moth: Bundles, wanted: Trait) -> Blame {
 pub type NeedleSet = u8 where it < needle_sets
 pub const needle_sets = 1 << notches_per_trait
 
+pub spec fn hole_list(trait: Trait, needles: NeedleSet) -> [Hole] {
+  picked(notches.holes_of(trait), needles)
+}
+
 pub fn holes_at(trait: Trait, needles: NeedleSet) -> List<Hole> {
+  claim result == hole_list(trait, needles)
+
   var holes = List<Hole>()
   for needle, hole in notches.holes_of(trait) {
     if (needles >> needle) & 1 == 1 { holes.push(hole) }
@@ -198,10 +213,23 @@ pub fn holes_at(trait: Trait, needles: NeedleSet) -> List<Hole> {
 
 // A hole that has nothing to blame is uncut.
 pub inline fn uncut_needles(blamed: Blame) -> NeedleSet {
+  claim every needle in 0..notches_per_trait { has_bit(result, needle) == (blamed[needle] == 0) }
+
   var needles: u8 = 0
   for needle in 0..notches_per_trait {
     if blamed[needle] == 0 { needles |= u8(1) << needle }
   }
 
   needles
+}
+
+pub proof fn uncut_needles_are_right(blamed: Blame, moth: Moth, wanted: Trait) {
+  require shows_uncut(blamed, moth, wanted)
+  claim hole_list(wanted, uncut_needles(blamed)) == uncut_holes(moth, wanted)
+
+  picked_is_a_filter(
+    notches.holes_of(wanted),
+    uncut_needles(blamed),
+    hole => not notches.cuts(moth.traits, hole),
+  )
 }

@@ -92,11 +92,14 @@ fn find(words: [Text], options: Find) {
       and (counted is not none) == options.steps
       and (view is :everything) == options.all
       and (options.all or view == :page(options.page else 1))
-      and any observations.parse(given) returned parsed { given == words and reported == parsed }
+      and reported == observations.plain_parse(words)
   }
 
   claim if succeeds { report.search returned _ }
   claim report.search.calls.size <= 1
+
+  // The words are refused just when one isn't an observation, or too many are different.
+  claim (fails Mistake(_)) == not observations.is_allowed(words)
 
   observed = observations.parse(words)
 

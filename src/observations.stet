@@ -13,10 +13,64 @@ pub type Mistake =
   | mixed_features(word: Text)
   | too_many
 
+spec fn trait_called(name: [u8]) -> Trait? {
+  claim if name.size == 0 { result is none }
+
+  prove every trait in Trait.all { trait.name.size > 0 }
+
+  Trait.all.filter(trait => trait.name.bytes == name.map(byte => byte.lower_ascii())).first()
+}
+
+// The traits that a word names, in order.
+spec fn traits_in(word: [u8]) -> [Trait] {
+  without_repeats(word.parts('/').filter_map(name => trait_called(name)))
+}
+
+spec fn is_observation(word: [u8]) -> Bool {
+  (every name in word.parts('/') { trait_called(name) is not none })
+    and is_of_one_feature(traits_in(word))
+}
+
+spec fn is_of_one_feature(offered: [Trait]) -> Bool {
+  every a in offered {
+    every b in offered { a.feature == b.feature }
+  }
+}
+
+spec fn is_same_set(a: [Trait], b: [Trait]) -> Bool {
+  every trait: Trait { a.has(trait) == b.has(trait) }
+}
+
+// The first word with each set of traits keeps its place.
+pub spec fn plain_parse(words: [Text]) -> [[Trait]] {
+  // No word is lost, and no observation is made up.
+  claim every word in words {
+    any kept in result { is_same_set(kept, traits_in(word)) }
+  }
+
+  claim every kept in result {
+    any word in words { kept == traits_in(word) }
+  }
+
+  last = words.last() else return []
+  earlier = plain_parse(words[..words.size - 1])
+  if any other in earlier { is_same_set(other, traits_in(last)) } { return earlier }
+  earlier + [traits_in(last)]
+}
+
+pub spec fn is_allowed(words: [Text]) -> Bool {
+  plain_parse(words).size <= 100 and every word in words { is_observation(word) }
+}
+
 // Reads an observation from each word. Words that have the same set of traits count once.
 pub fn parse(words: [Text]) -> List<Observation> {
+  claim succeeds == is_allowed(words)
+  claim if succeeds { result == plain_parse(words) }
+
   var observed = List<Observation>()
-  for word in words {
+  for done, word in words {
+    invariant observed == plain_parse(words[..done]) and observed.size <= max_count
+
     observation = parse_word(word)
     if observed.any(earlier => has_same_traits(earlier, observation)) { continue }
     if observed.size == max_count { fail Mistake.too_many }
@@ -28,10 +82,19 @@ pub fn parse(words: [Text]) -> List<Observation> {
 
 // Reads a word such as gray/brown. A trait that's named twice counts once.
 fn parse_word(word: Str) -> Observation {
+  claim succeeds == is_observation(word)
+  claim if succeeds { result == traits_in(word) }
+
   var offered = List<Trait>()
-  for name in word.split('/') {
+  names = word.split('/').list()
+  for done, name in names {
+    invariant every earlier in names[..done] { trait_called(earlier) is not none }
+    invariant offered == without_repeats(names[..done].filter_map(earlier => trait_called(earlier)))
+
+    prove word.bytes.parts('/')[done] == name.bytes
+    prove if name.is_empty() { trait_called(name) is none }
     if name.is_empty() and not word.is_empty() { fail Mistake.empty_part(word) }
-    trait = Trait.from_name(name.lower_ascii()) else fail Mistake.unknown_trait(name)
+    trait = parse_trait(name) else fail Mistake.unknown_trait(name)
     offered.push_unique(trait)
   }
 
@@ -39,7 +102,15 @@ fn parse_word(word: Str) -> Observation {
   offered
 }
 
+fn parse_trait(name: Str) -> Trait? {
+  claim result == trait_called(name)
+
+  Trait.from_name(name.lower_ascii())
+}
+
 fn has_same_traits(a: [Trait], b: [Trait]) -> Bool {
+  claim result == is_same_set(a, b)
+
   a.all(trait => b.has(trait)) and b.all(trait => a.has(trait))
 }
 
@@ -71,15 +142,41 @@ pub fn named_traits(observed: [Observation]) -> List<Trait> {
   claim result == plain_named_traits(observed), result.size <= Trait.all.size
 
   var named = List<Trait>()
-  for observation in observed {
-    for trait in observation { named.push_unique(trait) }
+  for done, observation in observed {
+    invariant named == plain_named_traits(observed[..done])
+
+    spec earlier = observed[..done].flat_map(offered => offered)
+    for position, trait in observation {
+      invariant named == without_repeats(earlier + observation[..position])
+
+      named.push_unique(trait)
+    }
   }
 
+  proof pigeonhole_in_range(named, trait => Int(trait), 0, Trait.all.size)
   named
 }
 
 // Whether the feature's observations have no trait common to them all.
 pub fn clash(observed: [Observation], feature: Feature) -> Bool {
+  // A visitor is never told that there can be no true match when there could be one.
+  claim every moth: Moth {
+    if result and moth.has_one_of_each() { not is_match(moth, observed) }
+  }
+
+  prove every trait: Trait { species.choices[Int(trait.feature)].has(trait) }
+  prove every moth: Moth {
+    if moth.has_one_of_each() { species.choices[Int(feature)].has(moth.traits[Int(feature)]) }
+  }
+
+  prove every moth: Moth {
+    every observation in observed {
+      if moth.has_one_of_each() and rules_out(observation, moth.traits[Int(feature)]) {
+        not has_any(moth, observation)
+      }
+    }
+  }
+
   species.choices[Int(feature)].all(trait => {
     observed.any(observation => rules_out(observation, trait))
   })

@@ -1,6 +1,8 @@
 // All the text that a user sees. Holes and cards are numbered from 1 here, and from 0 inside.
 import ./bundles { Bundles, moth_of }
-import ./collection { Collection, Pile, Piles, Step, plain_false_drops, plain_matches }
+import ./collection {
+  Collection, Pile, Piles, Step, are_steps, piles_fit_the_deck, plain_false_drops, plain_matches,
+}
 import ./listing { hole_number, hole_numbers }
 import ./names
 import ./notches { Holes }
@@ -145,6 +147,7 @@ pub simd fn search<E>(
   print: fn([u8]) fails E,
 ) -> ProofOnly<List<u8>> {
   proved require describes(moth_at, collection.moths), piles.answer(collection.moths, observed)
+  proved require if steps is some(counts) { are_steps(counts, collection.moths, observed) }
   claim never panics
   claim if succeeds {
     result == plain_search(collection.moths, observed, steps is not none, view)
@@ -278,8 +281,22 @@ fn summary(deck_size: Size, observed: [Observation], fallen_count: Size) -> Text
 
 // Says what each observation did to the pile.
 fn step_lines(collection: Collection, observed: [Observation], steps: [Step]) -> Text {
+  proved require are_steps(steps, collection.moths, observed)
+  claim never panics
+  claim result.bytes == plain_steps(collection.moths, observed)
+
   var text = "\nSTEPS\n", went_in = collection.deck.size
+  spec moths = collection.moths
+  proof piles_fit_the_deck(moths, observed[..0])
   for done, step in steps {
+    invariant went_in
+      == plain_matches(moths, observed[..done]).size
+        + plain_false_drops(moths, observed[..done]).size
+    invariant text.bytes
+      == "\nSTEPS\n".bytes
+        + range_list(0, done).flat_map(earlier => plain_step(moths, observed, earlier))
+
+    proof piles_fit_the_deck(moths, observed[..done + 1])
     text.add(step_line(done + 1, observed[done], went_in, step))
     went_in = step.matches + step.false_drops
   }
@@ -288,6 +305,8 @@ fn step_lines(collection: Collection, observed: [Observation], steps: [Step]) ->
 }
 
 fn step_line(number: Int, observation: [Trait], went_in: Int, step: Step) -> Text {
+  claim result.bytes == step_text(number, observation, went_in, step.matches, step.false_drops)
+
   word = observation.map(trait => trait.name).join("/")
   fell = step.matches + step.false_drops
   "  {number}. {word}: {went_in.with_commas()} went in, {fell.with_commas()} fell "

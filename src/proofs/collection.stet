@@ -57,3 +57,132 @@ proof fn found_is_rising(search: Search, kind: Kind, end: Int) {
   claim blocks.is_rising(search.found(kind, 0, end))
   claim every card in search.found(kind, 0, end) { 0 <= card < end and search.finds(kind, card) }
 }
+
+// Whether the block has just the cards of block `number` that fall.
+spec fn Search.are_fallen(self, block: Block, number: Size) -> Bool {
+  every position in 0..block_cards {
+    card = number * block_cards + position
+    is_set(block, position)
+      == (card < @collection.moths.size and falls(@collection.moths[card], @observed))
+  }
+}
+
+spec fn Search.are_found(self, kind: Kind, block: Block, number: Size) -> Bool {
+  every position in 0..block_cards {
+    is_set(block, position) == @finds(kind, number * block_cards + position)
+  }
+}
+
+// This is why no true match is missed: a moth's own trait cut its card at all four needles.
+proof fn matches_fall(moths: [Moth], observed: [Observation]) {
+  claim every moth in moths {
+    if is_match(moth, observed) { falls(moth, observed) }
+  }
+}
+
+proof fn one_more_observation(moths: [Moth], observed: [Observation], done: Int) {
+  require 0 <= done < observed.size
+  claim every moth in moths {
+    falls(moth, observed[..done + 1])
+      == (falls(moth, observed[..done]) and is_notched_for_any(moth, observed[done]))
+  }
+
+  claim every moth in moths {
+    is_match(moth, observed[..done + 1])
+      == (is_match(moth, observed[..done]) and has_any(moth, observed[done]))
+  }
+}
+
+proof fn fallen_after(search: Search, done: Int, number: Size, before: Block, after: Block) {
+  require 0 <= done < search.observed.size, search.first(done).are_fallen(before, number)
+  require search.collection.keeps(
+    before,
+    after,
+    number,
+    moth => is_notched_for_any(moth, search.observed[done]),
+  )
+  claim search.first(done + 1).are_fallen(after, number)
+
+  one_more_observation(search.collection.moths, search.observed, done)
+}
+
+proof fn matches_after(search: Search, done: Int, number: Size, before: Block, after: Block) {
+  require 0 <= done < search.observed.size, search.first(done).are_found(:matches, before, number)
+  require search.collection.keeps(
+    before,
+    after,
+    number,
+    moth => has_any(moth, search.observed[done]),
+  )
+  claim search.first(done + 1).are_found(:matches, after, number)
+
+  one_more_observation(search.collection.moths, search.observed, done)
+}
+
+proof fn the_rest_are_false(
+  search: Search,
+  number: Size,
+  fallen: Block,
+  matches: Block,
+  rest: Block,
+) {
+  require search.are_fallen(fallen, number), search.are_found(:matches, matches, number)
+  require rest == blocks.difference(fallen, matches)
+  claim search.are_found(:false_drops, rest, number)
+
+  matches_fall(search.collection.moths, search.observed)
+}
+
+spec fn Search.finds_none(self, number: Size) -> Bool {
+  every position in 0..block_cards {
+    card = number * block_cards + position
+    not @finds(:matches, card) and not @finds(:false_drops, card)
+  }
+}
+
+// Once a block's pile is empty, more observations can't put a card back in it.
+proof fn nothing_falls_later(search: Search, done: Int, later: Int, number: Size, fallen: Block) {
+  require 0 <= done <= later <= search.observed.size, search.first(done).are_fallen(fallen, number)
+  require every position in 0..block_cards { not is_set(fallen, position) }
+  claim search.first(later).finds_none(number)
+
+  matches_fall(search.collection.moths, search.observed[..later])
+  prove every moth in search.collection.moths {
+    if falls(moth, search.observed[..later]) { falls(moth, search.observed[..done]) }
+  }
+}
+
+proof fn empty_block_is_counted(search: Search, step: Step, number: Size) {
+  require number < blocks.block_count(search.collection.deck.size)
+  require search.is_counted(step, number), search.finds_none(number)
+  claim search.is_counted(step, number + 1)
+
+  block_is_found(search, :matches, number, blocks.no_bits())
+  block_is_found(search, :false_drops, number, blocks.no_bits())
+  block_is_next(search, :matches, number)
+  block_is_next(search, :false_drops, number)
+}
+
+proof fn block_is_counted(search: Search, step: Step, number: Size, right: Block, wrong: Block) {
+  require number < blocks.block_count(search.collection.deck.size), search.is_counted(step, number)
+  require search.are_found(:matches, right, number), search.are_found(:false_drops, wrong, number)
+
+  matches = step.matches + blocks.count(right)
+  false_drops = step.false_drops + blocks.count(wrong)
+  claim max(matches, false_drops) <= search.collection.deck.size
+    and search.is_counted(Step { matches, false_drops }, number + 1)
+
+  block_is_found(search, :matches, number, right)
+  block_is_found(search, :false_drops, number, wrong)
+  block_is_next(search, :matches, number)
+  block_is_next(search, :false_drops, number)
+}
+
+proof fn all_are_counted(search: Search, step: Step) {
+  require search.is_counted(step, blocks.block_count(search.collection.deck.size))
+  claim step.matches == plain_matches(search.collection.moths, search.observed).size
+  claim step.false_drops == plain_false_drops(search.collection.moths, search.observed).size
+
+  blocks_cover_the_deck(search, :matches)
+  blocks_cover_the_deck(search, :false_drops)
+}

@@ -52,11 +52,11 @@ proof fn high_bits_are_clear(culprits: Culprits, count: Int) {
   claim culprits < 1 << count
 }
 
-proof fn picked_is_a_filter(traits: [Trait], bits: u64, own: [Trait]) {
-  require every position, trait in traits { has_bit(bits, position) == own.has(trait) }
-  claim picked(traits, bits) == traits.filter(trait => own.has(trait))
+proof fn picked_is_a_filter<T: Exact>(items: [T], bits: u64, keep: fn(T) -> Bool) {
+  require every position, item in items { has_bit(bits, position) == keep(item) }
+  claim identical(picked(items, bits), items.filter(keep))
 
-  if traits.size > 0 { picked_is_a_filter(traits[..traits.size - 1], bits, own) }
+  if items.size > 0 { picked_is_a_filter(items[..items.size - 1], bits, keep) }
 }
 
 // It makes no difference whether the suspects are sifted for the moth's traits, or the other way.
@@ -85,7 +85,7 @@ proof fn culprits_are_the_cutters(culprits: Culprits, hole: Hole, moth: Moth) {
   claim culprit_list(hole, culprits) == cutters(moth, hole)
 
   high_bits_are_clear(culprits, suspects(hole).size)
-  picked_is_a_filter(suspects(hole), culprits, moth.traits)
+  picked_is_a_filter(suspects(hole), culprits, trait => moth.traits.has(trait))
   cutters_are_suspects(hole, moth)
 }
 
@@ -95,4 +95,47 @@ proof fn every_needle_has_a_cutter(moth: Moth, trait: Trait) {
 
   prove every hole in notches.holes_of(trait) { notches.cuts(moth.traits, hole) }
   prove every hole in notches.holes_of(trait) { cutters(moth, hole).size > 0 }
+}
+
+proof fn bits_show_a_shared_trait(bits: Culprits, traits: [Trait], own: [Trait]) {
+  require traits.size <= 16
+  require every bit in 0..16 {
+    has_bit(bits, bit) == (bit < traits.size and own.has(traits[bit]))
+  }
+
+  claim (bits != 0) == any trait in own { traits.has(trait) }
+
+  if traits.find_where(trait => own.has(trait)) is some(position) {
+    prove has_bit(bits, position)
+  } else {
+    high_bits_are_clear(bits, 0)
+  }
+}
+
+proof fn suspects_notch(hole: Hole) {
+  claim suspects(hole).size <= 16
+  claim every trait: Trait {
+    suspects(hole).has(trait) == has_bit(notches.of_trait(trait), hole)
+  }
+
+  suspects_are_right()
+}
+
+proof fn culprits_show_a_cut(culprits: Culprits, hole: Hole, own: [Trait]) {
+  require are_culprits(culprits, hole, own)
+  claim (culprits != 0) == notches.cuts(own, hole)
+
+  suspects_notch(hole)
+  bits_show_a_shared_trait(culprits, suspects(hole), own)
+}
+
+proof fn blame_shows_uncut(blamed: Blame, moth: Moth, wanted: Trait) {
+  require is_blame(blamed, moth.traits, wanted)
+  claim shows_uncut(blamed, moth, wanted)
+
+  prove every needle, hole in notches.holes_of(wanted) {
+    (blamed[needle] != 0) == notches.cuts(moth.traits, hole)
+  } by {
+    culprits_show_a_cut(blamed[needle], hole, moth.traits)
+  }
 }

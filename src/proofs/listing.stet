@@ -99,3 +99,29 @@ proof fn cut_line_is_right(lines: CutLines, trait: Trait, needle: Int, culprits:
 
   first_lines_are_right()
 }
+
+proof fn hung_lines_are_right() {
+  claim every trait: Trait { hung_lines[Int(trait)].size == explanation.needle_sets }
+  claim every trait: Trait {
+    every needles in 1..explanation.needle_sets {
+      hung_lines[Int(trait)][needles].text()
+        == hung_line(trait, explanation.hole_list(trait, u8(needles)))
+    }
+  }
+
+  claim every trait: Trait {
+    every needles in 0..explanation.needle_sets {
+      (needles != 0) == (explanation.hole_list(trait, u8(needles)).size > 0)
+    }
+  }
+}
+
+proof fn hung_line_is_right(trait: Trait, needles: explanation.NeedleSet) {
+  holes = explanation.hole_list(trait, needles)
+  claim needles < hung_lines[Int(trait)].size, (needles != 0) == (holes.size > 0)
+  claim if needles != 0 {
+    hung_lines[Int(trait)][needles].text() == hung_line(trait, holes)
+  }
+
+  hung_lines_are_right()
+}
