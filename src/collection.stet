@@ -134,16 +134,13 @@ inline fn Search.sort_block(self, number: Size) -> Fallen {
   for done, observation in @observed {
     invariant @first(done).are_fallen(fallen, number)
 
-    spec before = fallen
     fallen = @collection.falling(fallen, number, observation)
-    proof fallen_after(self, done, number, before, fallen)
     if blocks.is_empty(fallen) {
       proof nothing_falls_later(self, done + 1, @observed.size, number, fallen)
       return Fallen { matches: fallen, false_drops: fallen }
     }
   }
 
-  prove @are_fallen(fallen, number)
   var matches = fallen
   for done, observation in @observed {
     invariant every position in 0..block_cards {
@@ -153,7 +150,6 @@ inline fn Search.sort_block(self, number: Size) -> Fallen {
     }
 
     matches = @collection.matching(matches, number, observation)
-    proof one_more_observation(@collection.moths, @observed, done)
   }
 
   proof matches_fall(@collection.moths, @observed)
@@ -183,12 +179,6 @@ inline fn Collection.falling(self, cards: Block, number: Size, offered: [Trait])
   proved require number < blocks.block_count(@deck.size)
   claim @keeps(cards, result, number, moth => is_notched_for_any(moth, offered))
 
-  prove every index, moth in @moths {
-    every trait: Trait {
-      @deck.falls(index, notches.of_trait(trait)) == is_notched_for(moth, trait)
-    }
-  }
-
   var gathered = blocks.no_bits()
   for done, trait in offered {
     invariant @keeps(cards, gathered, number, moth => is_notched_for_any(moth, offered[..done]))
@@ -205,9 +195,7 @@ inline fn Collection.matching(self, cards: Block, number: Size, offered: [Trait]
   claim @keeps(cards, result, number, moth => has_any(moth, offered))
 
   var gathered = blocks.no_bits()
-  for done, trait in offered {
-    invariant @keeps(cards, gathered, number, moth => has_any(moth, offered[..done]))
-
+  for trait in offered {
     var having = cards
     blocks.keep_common(edit having, @by_trait[Int(trait)], number)
     blocks.gather(edit gathered, having)
@@ -268,6 +256,7 @@ pub simd fn Collection.identify(self, observed: [Observation]) -> Piles {
   block_count = blocks.block_count(@deck.size)
   var matches = List.filled(block_count, u16(0)), false_drops = List.filled(block_count, u16(0))
   for number in 0..block_count {
+    // The earlier blocks have their counts.
     invariant every done in 0..number {
       matches[done] == search.found_in_block(:matches, done).size
         and false_drops[done] == search.found_in_block(:false_drops, done).size
@@ -351,12 +340,7 @@ pub simd fn Collection.steps(self, observed: [Observation]) -> List<Step> {
 
   search = Search { collection: self, observed }
   var steps = List.filled(observed.size, Step { matches: 0, false_drops: 0 })
-  for number in 0..blocks.block_count(@deck.size) {
-    invariant steps.size == observed.size
-    invariant every last, step in steps { search.first(last + 1).is_counted(step, number) }
-
-    search.count_block(edit steps, number)
-  }
+  for number in 0..blocks.block_count(@deck.size) { search.count_block(edit steps, number) }
 
   prove every last, step in steps {
     step.matches == plain_matches(@moths, observed[..last + 1]).size
@@ -386,10 +370,11 @@ inline fn Search.count_block(self, edit steps: [Step], number: Size) {
   var fallen = blocks.first_bits(@collection.deck.size - number * block_cards)
   var matches = fallen
   for done, observation in @observed {
+    // The blocks are those of a search for the observations so far, whose steps have counted them.
     invariant @first(done).are_fallen(fallen, number)
-    invariant @first(done).are_found(:matches, matches, number)
-    invariant every last in 0..done { @first(last + 1).is_counted(steps[last], number + 1) }
-    invariant every last in done..steps.size { @first(last + 1).is_counted(steps[last], number) }
+      and @first(done).are_found(:matches, matches, number)
+      and (every last in 0..done { @first(last + 1).is_counted(steps[last], number + 1) })
+      and every last in done..steps.size { @first(last + 1).is_counted(steps[last], number) }
 
     spec went_in = fallen
     fallen = @collection.falling(fallen, number, observation)

@@ -214,7 +214,6 @@ inline fn give_verdict(edit room: [u8], moth: Bundles, wanted: Trait) -> Size {
   uncut = explanation.uncut_needles(blame)
   proof explanation.uncut_needles_are_right(blame, moth_of(moth), wanted)
   proof hung_line_is_right(wanted, uncut)
-  prove (uncut != 0) == (explanation.uncut_holes(moth_of(moth), wanted).size > 0)
   if uncut != 0 {
     hung_lines[Int(wanted)][uncut].put(edit room, edit at)
     return at

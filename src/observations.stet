@@ -91,8 +91,6 @@ fn parse_word(word: Str) -> Observation {
     invariant every earlier in names[..done] { trait_called(earlier) is not none }
     invariant offered == without_repeats(names[..done].filter_map(earlier => trait_called(earlier)))
 
-    prove word.bytes.parts('/')[done] == name.bytes
-    prove if name.is_empty() { trait_called(name) is none }
     if name.is_empty() and not word.is_empty() { fail Mistake.empty_part(word) }
     trait = parse_trait(name) else fail Mistake.unknown_trait(name)
     offered.push_unique(trait)
@@ -164,17 +162,8 @@ pub fn clash(observed: [Observation], feature: Feature) -> Bool {
     if result and moth.has_one_of_each() { not is_match(moth, observed) }
   }
 
-  prove every trait: Trait { species.choices[Int(trait.feature)].has(trait) }
   prove every moth: Moth {
     if moth.has_one_of_each() { species.choices[Int(feature)].has(moth.traits[Int(feature)]) }
-  }
-
-  prove every moth: Moth {
-    every observation in observed {
-      if moth.has_one_of_each() and rules_out(observation, moth.traits[Int(feature)]) {
-        not has_any(moth, observation)
-      }
-    }
   }
 
   species.choices[Int(feature)].all(trait => {

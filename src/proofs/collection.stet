@@ -80,19 +80,6 @@ proof fn matches_fall(moths: [Moth], observed: [Observation]) {
   }
 }
 
-proof fn one_more_observation(moths: [Moth], observed: [Observation], done: Int) {
-  require 0 <= done < observed.size
-  claim every moth in moths {
-    falls(moth, observed[..done + 1])
-      == (falls(moth, observed[..done]) and is_notched_for_any(moth, observed[done]))
-  }
-
-  claim every moth in moths {
-    is_match(moth, observed[..done + 1])
-      == (is_match(moth, observed[..done]) and has_any(moth, observed[done]))
-  }
-}
-
 proof fn fallen_after(search: Search, done: Int, number: Size, before: Block, after: Block) {
   require 0 <= done < search.observed.size, search.first(done).are_fallen(before, number)
   require search.collection.keeps(
@@ -102,8 +89,6 @@ proof fn fallen_after(search: Search, done: Int, number: Size, before: Block, af
     moth => is_notched_for_any(moth, search.observed[done]),
   )
   claim search.first(done + 1).are_fallen(after, number)
-
-  one_more_observation(search.collection.moths, search.observed, done)
 }
 
 proof fn matches_after(search: Search, done: Int, number: Size, before: Block, after: Block) {
@@ -115,8 +100,6 @@ proof fn matches_after(search: Search, done: Int, number: Size, before: Block, a
     moth => has_any(moth, search.observed[done]),
   )
   claim search.first(done + 1).are_found(:matches, after, number)
-
-  one_more_observation(search.collection.moths, search.observed, done)
 }
 
 proof fn the_rest_are_false(
@@ -129,8 +112,6 @@ proof fn the_rest_are_false(
   require search.are_fallen(fallen, number), search.are_found(:matches, matches, number)
   require rest == blocks.difference(fallen, matches)
   claim search.are_found(:false_drops, rest, number)
-
-  matches_fall(search.collection.moths, search.observed)
 }
 
 spec fn Search.finds_none(self, number: Size) -> Bool {
@@ -147,9 +128,6 @@ proof fn nothing_falls_later(search: Search, done: Int, later: Int, number: Size
   claim search.first(later).finds_none(number)
 
   matches_fall(search.collection.moths, search.observed[..later])
-  prove every moth in search.collection.moths {
-    if falls(moth, search.observed[..later]) { falls(moth, search.observed[..done]) }
-  }
 }
 
 proof fn empty_block_is_counted(search: Search, step: Step, number: Size) {

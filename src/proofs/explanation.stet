@@ -104,12 +104,6 @@ proof fn bits_show_a_shared_trait(bits: Culprits, traits: [Trait], own: [Trait])
   }
 
   claim (bits != 0) == any trait in own { traits.has(trait) }
-
-  if traits.find_where(trait => own.has(trait)) is some(position) {
-    prove has_bit(bits, position)
-  } else {
-    high_bits_are_clear(bits, 0)
-  }
 }
 
 proof fn suspects_notch(hole: Hole) {
