@@ -41,6 +41,21 @@ pub spec fn uncut_holes(moth: Moth, wanted: Trait) -> [Hole] {
   notches.holes_of(wanted).filter(hole => not notches.cuts(moth.traits, hole))
 }
 
+// A card hangs on at just the trait's holes that its own edge has uncut. If there are none, each
+// needle has something to blame.
+pub proof fn verdicts_are_true(moth: Moth, wanted: Trait) {
+  claim every hole in 0..notches.hole_count {
+    uncut_holes(moth, wanted).has(hole)
+      == (has_bit(notches.of_trait(wanted), hole) and not has_bit(moth.notches(), hole))
+  }
+
+  claim if uncut_holes(moth, wanted).size == 0 {
+    every cut in explain(moth, wanted) { cut.traits.size > 0 }
+  }
+
+  if uncut_holes(moth, wanted).size == 0 { every_needle_has_a_cutter(moth, wanted) }
+}
+
 // For each observation, a false drop has a trait that it didn't hang on, and none of that trait's
 // needles is left with nothing to blame.
 pub proof fn false_drops_are_explained(

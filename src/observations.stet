@@ -73,11 +73,21 @@ pub fn parse(words: [Text]) -> List<Observation> {
 
     observation = parse_word(word)
     if observed.any(earlier => has_same_traits(earlier, observation)) { continue }
+
+    // Later words can't bring the count back down, so there's no need to read them.
+    proof count_never_shrinks(words, done + 1)
     if observed.size == max_count { fail Mistake.too_many }
     observed.push(observation)
   }
 
   observed
+}
+
+proof fn count_never_shrinks(words: [Text], done: Int) {
+  require 0 <= done <= words.size
+  claim plain_parse(words[..done]).size <= plain_parse(words).size
+
+  if done < words.size { count_never_shrinks(words[..words.size - 1], done) }
 }
 
 // Reads a word such as gray/brown. A trait that's named twice counts once.
