@@ -14,6 +14,8 @@ by accident. Those are the *false drops*.
     tmp/moths traits                             # the traits, and the holes that each one notches
     tmp/moths find eyed green night birch        # the first five true matches and false drops
     tmp/moths find eyed green night birch --page 2
+    tmp/moths find spotted gray/brown oak        # gray or brown
+    tmp/moths find spotted oak --steps           # what each observation did to the pile
     tmp/moths find oak --all --time > tmp/oak    # every card, and how long the search took
     tmp/moths card 57859                         # draws a card, and the notches of each trait
 
@@ -33,6 +35,28 @@ That first search drops 77 true matches and 7 false drops, such as this one:
 It exits with 0 even if nothing falls, 2 for a wrong command line, and 3 if it can't write its output.
 If its reader stops early, as `head` does, it ends quietly with 141.
 
+### Gray or brown
+
+Each word of `find` is an *observation*: one trait, or several of one feature joined by `/`. A search
+can have up to 100 different ones. Each sorts the pile left by the one before. Its traits are needled
+one at a time, and whatever falls is gathered, so two of gray's holes and two of brown's aren't enough.
+A true match has a trait of every observation.
+
+A false drop gives a verdict on every trait that you named, even one that it didn't fall for:
+
+      dusk: NO, and the card hung on at holes 2 46
+
+### Step by step
+
+`--steps` works on any search. `moths find spotted gray/brown dusk/night oak --steps` adds this above
+the piles, where true and false go by the observations so far:
+
+    STEPS
+      1. spotted: 1,000,000 went in, 91,066 fell (83,282 true, 7,784 false)
+      2. gray/brown: 91,066 went in, 15,179 fell (13,836 true, 1,343 false)
+      3. dusk/night: 15,179 went in, 8,330 fell (6,963 true, 1,367 false)
+      4. oak: 8,330 went in, 630 fell (302 true, 328 false)
+
 ## Speed
 
 The million cards are punched when the program is built, and stored in it as one bit array per hole.
@@ -46,28 +70,39 @@ run that shows a page takes under 1 ms, most of it in starting the process, and 
 megabyte a millisecond. The program is 19 MB. A run allocates under 1 MB, and maps 2 to 11 MB or so
 of the program, which all runs share.
 
+Offering every trait of all eight features takes about 1.3 ms, and maps nearly all of the program. The
+largest search, of 100 observations with over 20 food plants each, takes about 20 ms. `--steps` makes
+one more pass, which about doubles a search's time.
+
 `bench/busy_day.py tmp/old tmp/moths` times builds on the 500 runs of a busy day at the exhibit, and
 checks that they print the same.
 
 ## What's proved
 
-These hold for any choice of traits, and for any page or `--all`. `report.plain_search` says what a
+These hold for any observations, and for any page or `--all`. `report.plain_search` says what a
 search has to print, going by a plain check of every species, and `report.search` is proved to
 produce just those bytes, unless writing them fails.
 
-- **The piles.** The true matches are exactly the species that have every trait you asked for, so
-  none is missed. The false drops are exactly the other species whose traits notch every needled hole.
+- **The piles.** The true matches are exactly the species that have a trait of every observation, so
+  none is missed. The false drops are exactly the other species whose cards, for every observation,
+  are notched at all four holes of at least one of its traits.
+- **Steps.** With `--steps`, and only then, every observation has its line. What fell, true and false,
+  is what a search for just the observations so far finds. What went in is what fell the step before,
+  or at first the whole deck. The rest of the output is the same.
 - **Counts and pages.** The count in each pile's heading is exact. A page lists exactly its stretch
   of the pile, in card order, and each card is on exactly one page. `--all` lists each card once.
 - **The moths.** A card is listed with its own number and name, and with the traits that it was
   punched from. Each of the million species has one trait of each feature.
-- **Explanations.** For each trait that you asked for, a false drop says "yes" just when the moth has
-  it, and gives that trait's holes. Otherwise it names the trait that the moth has instead, and has a
-  line for each of the four needles. That line names at least one trait, and just those that the moth
-  really has and that notch that hole.
-- **The question.** `find` searches all million species, for just the traits that its words name, and
-  shows the page that you asked for. It refuses the words just when one of them isn't a trait, and
-  then exits with 2. `card` picks the moth that has the number you gave.
+- **Explanations.** A false drop has one verdict for each different trait, in the order first named.
+  It says "yes" just when the moth has the trait, and gives that trait's holes. Otherwise it lists
+  just the trait's uncut holes, in rising order. If there are none, it names the trait that the moth
+  has instead, and has a line for each of the four needles. That line names at least one trait, and
+  just those that the moth really has and that notch that hole.
+- **The question.** `find` searches all million species, for just the observations in its words, and
+  shows the page that you asked for. Of repeated traits in a word, or words with the same traits, it
+  keeps the first. It refuses the words just when a part of one isn't a trait, one mixes features, or
+  more than 100 are different, and then exits with 2. `card` picks the moth that has the number you
+  gave.
 - **Lost output.** All output, help included, goes through one writer. If that reports a failure, the
   program exits with 3, and it gives 3 for nothing else.
 - **The code.** Each trait notches four holes, and no two traits the same four.
@@ -82,7 +117,8 @@ produce just those bytes, unless writing them fails.
   reach standard output, is only tested.
 - They take as given which holes each trait notches, which traits a species is dealt, and its name.
 - The drawing and the sentences above the piles, "(showing 1 to 5)" and the line about the next page
-  are proved to be made from the right traits and counts. What they then say is only tested.
+  are proved to be made from the right traits and counts. What they then say is only tested, except
+  that the check behind "No moth has more than one" is proved to pass only when no moth could match.
 - The proof that nothing panics leaves out running out of memory, and assumes that the runtime's own
   input and output don't panic. It doesn't cover making the tables, where a panic stops the build.
 
@@ -92,9 +128,9 @@ those tests are proved to pass.
 ## What's only tested
 
 test/million.py compares what the built program prints with a plain check of all million species,
-pages and explanations included. It and the other tests also cover:
+pages, steps and explanations included. It and the other tests also cover:
 
-- Reading the command line, the help, and the other exit codes.
+- Reading the command line, the help, what each refusal says, and the other exit codes.
 - What `card` and `traits` print, and that it agrees with what a search lists.
 - The rest of a search's text, as described above.
 - That each species has its own name.
