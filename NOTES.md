@@ -1,18 +1,25 @@
 # Notes
 
 ## Open questions
-None.
+- Is it all right that `--not` reads the fallen cards, and doesn't needle them? The ticket describes
+  one more shake, but that also drops cards whose other traits happen to cut the same four holes. For
+  `find eyed green --not oak` it would lose 680 of the 6,867 true matches and hide 36 false drops,
+  none of them on oak, against rules 2 and 3. So a card is put aside just when its moth really has a
+  ruled-out trait. The ticket's examples come out the same either way.
 
 ## Rules that must always hold
 1. A species that has a trait of every observation always falls out, once.
-2. Once the false drops are set aside, I'm left with just what a plain check of every species finds.
+2. Once the false drops are set aside, I'm left with just what a plain check of every species finds:
+   the moths that have a trait of every observation, and no trait that I ruled out.
 3. A card falls exactly when, for every observation, it's notched at all four holes of at least one
    of its traits. So no false drop is hidden or made up.
-4. A false drop's explanation has a verdict for every trait that I named, and each is true of its
+4. A false drop's explanation has a verdict for every trait that I observed, and each is true of its
    card. A blamed trait is the moth's own and cuts that hole, and a hole that it hung on is uncut.
 5. However long a pile is, its count is exact, and I can get to every card in it, once.
 6. The same question always gets the same answer, so an exhibit's labels stay true.
 7. Each step's counts are exactly those of a search for just the observations so far.
+8. No moth that has a ruled-out trait is listed in either pile, and no other moth is put aside.
+9. The cards put aside and the cards left add up to those that fell out.
 
 ## Other rules that a user would notice
 - The deck is part of the program. No file is read or written.
@@ -25,6 +32,10 @@ None.
 - An unknown trait, an empty part, a word that mixes features and a 101st different observation are
   refused. Only the first word that's at fault is reported. Within it, an unknown trait or an empty
   part, whichever is first, comes before mixed features. An empty word counts as an unknown trait.
+- The word after `--not` is read like an observation, after all of them, and doesn't count toward the
+  100. A second `--not` is refused even if it has the same word. Like any wrong option, that's
+  reported before any word is read.
+- `--not` may rule out an observed trait, or every trait of a feature, and that brings no warning.
 - `grey` isn't a trait, and `57,859` and `#57859` aren't card numbers.
 - Holes are numbered 1 to 64, and cards 1 to 1,000,000. Both piles are listed in card order.
 - The two piles are paged together. A page past the end of a pile isn't an error: the heading says
@@ -33,4 +44,4 @@ None.
 - Species are invented independently, so about one in fourteen shares all eight traits with another.
   Both are then true matches.
 - `--time` writes to standard error, so that standard output is the same on every run. With
-  `--steps`, it includes counting the steps.
+  `--steps`, it includes counting the steps, and with `--not`, putting cards aside.
