@@ -76,26 +76,28 @@ fn record(edit by_trait: [List<u64>], index: Size, own: [Trait]) {
   for trait in own { blocks.set(edit by_trait[Int(trait)], index) }
 }
 
-type Search { collection: read Collection, observed: [Observation] }
+type Search { collection: read Collection, observed: [Observation], ruled_out: [Trait] }
 
-type Kind = matches | false_drops
+type Kind = matches | false_drops | put_aside
 
 // The true matches are what a plain check of every species finds. The false drops are the other
-// species whose cards fall.
+// species whose cards fall. A moth that has a ruled-out trait is neither, and is put aside.
 spec fn Search.finds(self, kind: Kind, card: Int) -> Bool {
   if not (0 <= card < @collection.moths.size) { return false }
   moth = @collection.moths[card]
+  is_ruled_out = has_any(moth, @ruled_out)
   match kind {
-    :matches => is_match(moth, @observed)
-    :false_drops => not is_match(moth, @observed) and falls(moth, @observed)
+    :matches => is_match(moth, @observed) and not is_ruled_out
+    :false_drops => not is_match(moth, @observed) and falls(moth, @observed) and not is_ruled_out
+    :put_aside => falls(moth, @observed) and is_ruled_out
   }
 }
 
-// The search for just the first `count` observations.
+// The search for just the first `count` observations, with nothing ruled out.
 spec fn Search.first(self, count: Int) -> Search {
   require 0 <= count <= @observed.size
 
-  Search { collection: @collection, observed: @observed[..count] }
+  Search { collection: @collection, observed: @observed[..count], ruled_out: [] }
 }
 
 // The cards from `start` up to `end` in the deck that belong in a pile.
@@ -117,7 +119,7 @@ spec fn Search.are_counts(self, kind: Kind, block_sizes: [u16]) -> Bool {
 }
 
 // The cards of one block that fell out.
-data Fallen { matches: Block, false_drops: Block }
+data Fallen { matches: Block, false_drops: Block, put_aside: Block }
 
 // Shakes one block of the deck, and reads what's written on its cards only if some of them fell.
 inline fn Search.sort_block(self, number: Size) -> Fallen {
@@ -128,6 +130,7 @@ inline fn Search.sort_block(self, number: Size) -> Fallen {
     card = number * block_cards + position
     is_set(result.matches, position) == @finds(:matches, card)
       and is_set(result.false_drops, position) == @finds(:false_drops, card)
+      and is_set(result.put_aside, position) == @finds(:put_aside, card)
   }
 
   var fallen = blocks.first_bits(@collection.deck.size - number * block_cards)
@@ -137,15 +140,20 @@ inline fn Search.sort_block(self, number: Size) -> Fallen {
     fallen = @collection.falling(fallen, number, observation)
     if blocks.is_empty(fallen) {
       proof nothing_falls_later(self, done + 1, @observed.size, number, fallen)
-      return Fallen { matches: fallen, false_drops: fallen }
+      return Fallen { matches: fallen, false_drops: fallen, put_aside: fallen }
     }
   }
 
-  var matches = fallen
+  // This goes by what's written on the cards. Needles would also drop those that are notched for a
+  // ruled-out trait by accident, and so lose true matches.
+  put_aside = @collection.matching(fallen, number, @ruled_out)
+  left = blocks.difference(fallen, put_aside)
+
+  var matches = left
   for done, observation in @observed {
     invariant every position in 0..block_cards {
       is_set(matches, position)
-        == (is_set(fallen, position)
+        == (is_set(left, position)
           and @first(done).finds(:matches, number * block_cards + position))
     }
 
@@ -153,7 +161,7 @@ inline fn Search.sort_block(self, number: Size) -> Fallen {
   }
 
   proof matches_fall(@collection.moths, @observed)
-  Fallen { matches, false_drops: blocks.difference(fallen, matches) }
+  Fallen { matches, false_drops: blocks.difference(left, matches), put_aside }
 }
 
 // Whether `kept` has just those of some cards of block `number` whose moths pass the test.
@@ -219,12 +227,13 @@ pub spec fn Pile.all(self) -> [Int] {
   @search.found(@kind, 0, @search.collection.moths.size)
 }
 
-pub data Piles { matches: Pile, false_drops: Pile }
+pub data Piles { matches: Pile, false_drops: Pile, put_aside: Pile }
 
 // Whether these are the piles that a plain check of the moths would make.
-pub spec fn Piles.answer(self, moths: [Moth], observed: [Observation]) -> Bool {
-  @matches.all() == plain_matches(moths, observed)
-    and @false_drops.all() == plain_false_drops(moths, observed)
+pub spec fn Piles.answer(self, moths: [Moth], observed: [Observation], ruled_out: [Trait]) -> Bool {
+  @matches.all() == plain_left(moths, plain_matches(moths, observed), ruled_out)
+    and @false_drops.all() == plain_left(moths, plain_false_drops(moths, observed), ruled_out)
+    and @put_aside.all() == plain_put_aside(moths, observed, ruled_out)
 }
 
 fn Pile.new(search: Search, kind: Kind, take block_sizes: List<u16>) -> Pile {
@@ -239,27 +248,33 @@ fn Pile.new(search: Search, kind: Kind, take block_sizes: List<u16>) -> Pile {
 }
 
 // Shakes the whole deck, and counts what falls.
-pub simd fn Collection.identify(self, observed: [Observation]) -> Piles {
+pub simd fn Collection.identify(self, observed: [Observation], ruled_out: [Trait] = []) -> Piles {
   claim never panics
   claim terminates
-  claim result.answer(@moths, observed)
-  claim every index, moth in @moths { result.matches.has(index) == is_match(moth, observed) }
+  claim result.answer(@moths, observed, ruled_out)
   claim every index, moth in @moths {
-    result.false_drops.has(index) == (not is_match(moth, observed) and falls(moth, observed))
+    result.matches.has(index) == (is_match(moth, observed) and not has_any(moth, ruled_out))
+  }
+
+  claim every index, moth in @moths {
+    result.false_drops.has(index)
+      == (not is_match(moth, observed) and falls(moth, observed) and not has_any(moth, ruled_out))
   }
 
   claim every card: Int {
     if result.matches.has(card) or result.false_drops.has(card) { 0 <= card < @moths.size }
   }
 
-  search = Search { collection: self, observed }
+  search = Search { collection: self, observed, ruled_out }
   block_count = blocks.block_count(@deck.size)
   var matches = List.filled(block_count, u16(0)), false_drops = List.filled(block_count, u16(0))
+  var put_aside = List.filled(block_count, u16(0))
   for number in 0..block_count {
     // The earlier blocks have their counts.
     invariant every done in 0..number {
       matches[done] == search.found_in_block(:matches, done).size
         and false_drops[done] == search.found_in_block(:false_drops, done).size
+        and put_aside[done] == search.found_in_block(:put_aside, done).size
     }
 
     fallen = search.sort_block(number)
@@ -268,15 +283,18 @@ pub simd fn Collection.identify(self, observed: [Observation]) -> Piles {
     proof {
       block_is_found(search, :matches, number, fallen.matches)
       block_is_found(search, :false_drops, number, fallen.false_drops)
+      block_is_found(search, :put_aside, number, fallen.put_aside)
     }
 
     matches[number] = u16(blocks.count(fallen.matches))
     false_drops[number] = u16(blocks.count(fallen.false_drops))
+    put_aside[number] = u16(blocks.count(fallen.put_aside))
   }
 
   Piles {
     matches: Pile(search, :matches, matches),
     false_drops: Pile(search, :false_drops, false_drops),
+    put_aside: Pile(search, :put_aside, put_aside),
   }
 }
 
@@ -308,7 +326,12 @@ pub simd fn Pile.cards(self, start: Size, end: Size) -> List<Size> {
       skipped = passed
     } else if block_size > 0 {
       fallen = @search.sort_block(number)
-      block = if @kind is :matches { fallen.matches } else { fallen.false_drops }
+      block = match @kind {
+        :matches => fallen.matches
+        :false_drops => fallen.false_drops
+        :put_aside => fallen.put_aside
+      }
+
       proof block_is_found(@search, @kind, number, block)
       blocks.list_cards(block, number, edit cards)
     }
@@ -338,7 +361,7 @@ pub simd fn Collection.steps(self, observed: [Observation]) -> List<Step> {
   claim terminates
   claim are_steps(result, @moths, observed)
 
-  search = Search { collection: self, observed }
+  search = Search { collection: self, observed, ruled_out: [] }
   var steps = List.filled(observed.size, Step { matches: 0, false_drops: 0 })
   for number in 0..blocks.block_count(@deck.size) { search.count_block(edit steps, number) }
 
@@ -414,6 +437,17 @@ pub spec fn plain_matches(moths: [Moth], observed: [Observation]) -> [Int] {
 pub spec fn plain_false_drops(moths: [Moth], observed: [Observation]) -> [Int] {
   range_list(0, moths.size).filter(card => {
     not is_match(moths[card], observed) and falls(moths[card], observed)
+  })
+}
+
+// Those of the cards whose moths have no ruled-out trait.
+pub spec fn plain_left(moths: [Moth], cards: [Int], ruled_out: [Trait]) -> [Int] {
+  cards.filter(card => 0 <= card < moths.size and not has_any(moths[card], ruled_out))
+}
+
+pub spec fn plain_put_aside(moths: [Moth], observed: [Observation], ruled_out: [Trait]) -> [Int] {
+  range_list(0, moths.size).filter(card => {
+    falls(moths[card], observed) and has_any(moths[card], ruled_out)
   })
 }
 

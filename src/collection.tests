@@ -1,12 +1,13 @@
 import ./traits { Feature }
 
-data Listed { matches: List<Size>, false_drops: List<Size> }
+data Listed { matches: List<Size>, false_drops: List<Size>, put_aside: List<Size> = [] }
 
-fn Collection.list(self, observed: [Observation]) -> Listed {
-  piles = @identify(observed)
+fn Collection.list(self, observed: [Observation], ruled_out: [Trait] = []) -> Listed {
+  piles = @identify(observed, ruled_out)
   Listed {
     matches: piles.matches.cards(0, piles.matches.size),
     false_drops: piles.false_drops.cards(0, piles.false_drops.size),
+    put_aside: piles.put_aside.cards(0, piles.put_aside.size),
   }
 }
 
@@ -124,6 +125,42 @@ test "it agrees with a plain check on choices of traits" (moth: u8, doubts: [(Fe
   piles = several_blocks_collection.list(observed)
   expect piles == plain_identify(several_blocks, observed)
   expect piles.matches.count(card => card == moth) == 1
+}
+
+// Goes through the cards that fell, and moves those that have a ruled-out trait.
+fn plain_rule_out(moths: [Moth], fallen: Listed, ruled_out: [Trait]) -> Listed {
+  put_aside = (fallen.matches + fallen.false_drops).filter(card => {
+    ruled_out.any(trait => moths[card].traits.has(trait))
+  })
+
+  Listed {
+    matches: fallen.matches.filter(card => not put_aside.has(card)),
+    false_drops: fallen.false_drops.filter(card => not put_aside.has(card)),
+    put_aside: put_aside.sorted(),
+  }
+}
+
+test "it agrees with a plain check when traits are ruled out" (
+  moth: u8,
+  doubts: [(Feature, u32); 3],
+  ruled_out: List<Trait>,
+) {
+  observed = guesses(several_blocks[moth], doubts)
+  expect several_blocks_collection.list(observed, ruled_out)
+    == plain_rule_out(several_blocks, plain_identify(several_blocks, observed), ruled_out)
+}
+
+test "a card that's notched for a ruled-out trait by accident stays in its pile" {
+  moths = several_blocks.filter(moth => notch_count(moth, :oak) == 4 and not moth.has(:oak))
+  piles = Collection(moths).list([[:eyed]], [:oak])
+  expect piles == plain_identify(moths, [[:eyed]])
+  expect not piles.matches.is_empty() and not piles.false_drops.is_empty()
+}
+
+test "ruling out the trait that was observed leaves just its false drops" {
+  fallen = plain_identify(several_blocks, [[:oak]])
+  expect several_blocks_collection.list([[:oak]], [:oak])
+    == Listed { matches: [], false_drops: fallen.false_drops, put_aside: fallen.matches }
 }
 
 fn plain_steps(moths: [Moth], observed: [Observation]) -> List<Step> {

@@ -146,7 +146,7 @@ pub simd fn search<E>(
   view: View,
   print: fn([u8]) fails E,
 ) -> ProofOnly<List<u8>> {
-  proved require describes(moth_at, collection.moths), piles.answer(collection.moths, observed)
+  proved require describes(moth_at, collection.moths), piles.answer(collection.moths, observed, [])
   proved require if steps is some(counts) { are_steps(counts, collection.moths, observed) }
   claim never panics
   claim if succeeds {
