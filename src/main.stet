@@ -113,6 +113,7 @@ fn find(words: [Text], options: Find) {
       exhibit.collection,
       index => bundles.invent(index),
       observed,
+      [],
       piles,
       steps,
       options.view(),

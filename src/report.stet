@@ -1,7 +1,8 @@
 // All the text that a user sees. Holes and cards are numbered from 1 here, and from 0 inside.
 import ./bundles { Bundles, moth_of }
 import ./collection {
-  Collection, Pile, Piles, Step, are_steps, piles_fit_the_deck, plain_false_drops, plain_matches,
+  Collection, Pile, Piles, Step, are_steps, piles_fit_the_deck, plain_false_drops, plain_left,
+  plain_matches, plain_put_aside,
 }
 import ./listing { hole_number, hole_numbers }
 import ./names
@@ -51,15 +52,20 @@ pub fn card(index: species.Index, moth: Moth) -> Text {
 pub spec fn plain_search(
   moths: [Moth],
   observed: [Observation],
+  ruled_out: [Trait],
   shows_steps: Bool,
   view: View,
 ) -> [u8] {
   require moths.size <= species.count
 
-  matches = plain_matches(moths, observed)
-  false_drops = plain_false_drops(moths, observed)
-  summary(moths.size, observed, matches.size + false_drops.size).bytes
+  fallen_count = plain_matches(moths, observed).size + plain_false_drops(moths, observed).size
+  matches = plain_left(moths, plain_matches(moths, observed), ruled_out)
+  false_drops = plain_left(moths, plain_false_drops(moths, observed), ruled_out)
+  put_aside = plain_put_aside(moths, observed, ruled_out)
+  left_count = matches.size + false_drops.size
+  summary(moths.size, observed, fallen_count).bytes
     + (if shows_steps { plain_steps(moths, observed) } else { [] })
+    + (if ruled_out.size > 0 { ruled_out_text(ruled_out, put_aside.size, left_count) } else { [] })
     + plain_pile("TRUE MATCHES", moths, matches, [], view)
     + plain_pile("FALSE DROPS", moths, false_drops, observations.plain_named_traits(observed), view)
     + footer(max(matches.size, false_drops.size), view).bytes
@@ -103,6 +109,16 @@ spec fn step_text(
     + " false)\n".bytes
 }
 
+spec fn ruled_out_text(ruled_out: [Trait], put_aside: Int, left: Int) -> [u8] {
+  "\nNot ".bytes
+    + ruled_out.map(trait => trait.name).join("/")
+    + ": ".bytes
+    + decimal_with_commas(put_aside)
+    + " put aside, ".bytes
+    + decimal_with_commas(left)
+    + " left.\n".bytes
+}
+
 // A heading that has the pile's count, and an entry for each card that's in view.
 spec fn plain_pile(
   title: Str,
@@ -141,24 +157,30 @@ pub simd fn search<E>(
   collection: Collection,
   moth_at: pure fn(species.Index) -> Bundles,
   observed: [Observation],
+  ruled_out: [Trait],
   piles: Piles,
   steps: List<Step>?,
   view: View,
   print: fn([u8]) fails E,
 ) -> ProofOnly<List<u8>> {
-  proved require describes(moth_at, collection.moths), piles.answer(collection.moths, observed, [])
+  proved require describes(moth_at, collection.moths),
+    piles.answer(collection.moths, observed, ruled_out)
   proved require if steps is some(counts) { are_steps(counts, collection.moths, observed) }
   claim never panics
   claim if succeeds {
-    result == plain_search(collection.moths, observed, steps is not none, view)
+    result == plain_search(collection.moths, observed, ruled_out, steps is not none, view)
   }
 
   named = observations.named_traits(observed)
   var output = Spool(chunk_size)
   if view is :everything { output.expect_chunks(listing.entry_room(named)) }
-  fallen_count = piles.matches.size + piles.false_drops.size
-  output.add(summary(collection.deck.size, observed, fallen_count), print)
+  left_count = piles.matches.size + piles.false_drops.size
+  output.add(summary(collection.deck.size, observed, piles.put_aside.size + left_count), print)
   if steps is some(counts) { output.add(step_lines(collection, observed, counts), print) }
+  if not ruled_out.is_empty() {
+    output.add(ruled_out_line(ruled_out, piles.put_aside.size, left_count), print)
+  }
+
   add_pile(edit output, "TRUE MATCHES", collection.moths, moth_at, piles.matches, [], view, print)
   add_pile(
     edit output,
@@ -311,6 +333,13 @@ fn step_line(number: Int, observation: [Trait], went_in: Int, step: Step) -> Tex
   fell = step.matches + step.false_drops
   "  {number}. {word}: {went_in.with_commas()} went in, {fell.with_commas()} fell "
     + "({step.matches.with_commas()} true, {step.false_drops.with_commas()} false)\n"
+}
+
+fn ruled_out_line(ruled_out: [Trait], put_aside: Int, left: Int) -> Text {
+  claim result.bytes == ruled_out_text(ruled_out, put_aside, left)
+
+  word = ruled_out.map(trait => trait.name).join("/")
+  "\nNot {word}: {put_aside.with_commas()} put aside, {left.with_commas()} left.\n"
 }
 
 // Numbers every eighth hole of the edges that are drawn below it.

@@ -14,14 +14,16 @@ fn searched(
   observed: [Observation],
   view: View = :page(1),
   shows_steps: Bool = false,
+  ruled_out: [Trait] = [],
 ) -> Text {
   var output = List<u8>()
   collection = Collection(moths)
-  piles = collection.identify(observed)
+  piles = collection.identify(observed, ruled_out)
   _ = search(
     collection,
     index => bundled(moths[index]),
     observed,
+    ruled_out,
     piles,
     if shows_steps { collection.steps(observed) } else { none },
     view,
@@ -98,6 +100,35 @@ test "the steps come after the warnings, go on once the pile is empty, and chang
   (before, some(after)) = searched(moths, observed).cut_text("so none can be a true match.")
     else panic("there's a warning")
   expect searched(moths, observed, shows_steps: true) == "{before}{expected}{after}"
+}
+
+test "what was put aside comes after the steps, which still count it, and isn't listed" {
+  moths: List<Moth> = [stray, winter_moth, summer_moth]
+  expected = """
+    8 needles went through 3 cards, and 3 fell out.
+
+    STEPS
+      1. winter/summer: 3 went in, 3 fell (2 true, 1 false)
+
+    Not winter/autumn: 2 put aside, 1 left.
+
+    TRUE MATCHES: 1
+
+    #3 {names.of_species(2)}
+      plain red tiny combed summer day moor oak
+
+    FALSE DROPS: 0
+    """
+
+  text = searched(moths, [[:winter, :summer]], shows_steps: true, ruled_out: [:winter, :autumn])
+  expect text.ends_with("{expected}\n")
+}
+
+test "ruling out a trait that no fallen moth has adds its line, and changes nothing else" {
+  moths: List<Moth> = [stray, winter_moth, summer_moth]
+  line = "\nNot winter: 0 put aside, 2 left.\n"
+  expect searched(moths, [[:summer]], ruled_out: [:winter])
+    == searched(moths, [[:summer]]).replace("\nTRUE", "{line}\nTRUE")
 }
 
 // Seven true matches, and then eleven false drops. Returns the lines that say what's shown.
