@@ -219,7 +219,8 @@ assert [[card[:3] for card in pile] for pile in find_all(["green", "eyed"])] == 
 def search_ms(*words):
     """The best of five allows for a busy machine."""
     logs = [moths("find", *words, "--time").stderr for _ in range(5)]
-    return min(float(re.fullmatch(r"the search took ([\d.]+)ms\n", log)[1]) for log in logs)
+    times = [re.fullmatch(r"the search took ([\d.]+)(ms|s)\n", log).groups() for log in logs]
+    return min(float(number) * {"ms": 1, "s": 1000}[unit] for number, unit in times)
 
 
 assert search_ms("dawn") < 25
