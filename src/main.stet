@@ -1,4 +1,4 @@
-// moths find TRAIT[/TRAIT...]... [--page N | --all] [--steps] [--time]
+// moths find TRAIT[/TRAIT...]... [--not TRAIT[/TRAIT...]] [--page N | --all] [--steps] [--time]
 // moths card NUMBER
 // moths traits
 import cli
@@ -22,6 +22,8 @@ type Command =
   | traits                    // list the traits, and the holes that each one notches
 
 data Find {
+  // put aside the moths that have this trait, or any of several like oak/birch
+  not_word: Text?,
   page: PageNumber?,  // show page N of each pile, at five cards a page
   all: Bool,          // show every card that fell
   steps: Bool,        // show what each observation did to the pile
@@ -32,7 +34,7 @@ type Words = List<Text> where it.size > 0
 type CardNumber = Int where 1 <= it <= species.count
 
 Options is cli.Cli { command as "COMMAND" }
-Find is cli.Cli { page as "--page N" }
+Find is cli.Cli { not_word as "--not TRAIT", page as "--page N" }
 
 // Reads the command lines that visitors usually type, and leaves the rest to cli, along with every
 // mistake. Setting cli up takes about a twentieth of a search's time.
@@ -50,9 +52,10 @@ fn usual_command(words: [Str]) -> Command? {
 
 fn usual_options(words: [Str]) -> Find? {
   match words {
-    [] => Find { page: none, all: false, steps: false, time: false }
-    ["--all"] => Find { page: none, all: true, steps: false, time: false }
+    [] => Find { not_word: none, page: none, all: false, steps: false, time: false }
+    ["--all"] => Find { not_word: none, page: none, all: true, steps: false, time: false }
     ["--page", number] => Find {
+      not_word: none,
       page: try PageNumber.of(try number.parse_digits(10)),
       all: false,
       steps: false,
@@ -66,7 +69,18 @@ fn usual_options(words: [Str]) -> Find? {
 fn read_command() -> Command {
   arguments = Env.args()
   words = arguments.map(argument => argument[..])
-  usual_command(words) else cli.parse<Options>("moths", words).command
+  command = usual_command(words) else cli.parse<Options>("moths", words).command
+  if repeats_not(words) {
+    fail cli.invalid("moths", "--not was given twice, but it can take traits joined by /")
+  }
+
+  command
+}
+
+// cli keeps the last value of a repeated option, so the first --not would be dropped unnoticed.
+fn repeats_not(words: [Str]) -> Bool {
+  options_end = words.find_where(word => word == "--") else words.size
+  words[..options_end].count(word => word == "--not" or word.starts_with("--not=")) > 1
 }
 
 fn Find.view(self) -> View {
@@ -87,24 +101,38 @@ const exhibit = Exhibit()
 
 fn find(words: [Text], options: Find) {
   // What's reported is a search of all the species, for just the observations that were made.
-  claim before report.search(collection: searched, observed: reported, steps: counted, view: view) {
+  claim before report.search(
+    collection: searched,
+    observed: reported,
+    ruled_out: excluded,
+    steps: counted,
+    view: view,
+  ) {
     searched.moths.size == species.count
       and (counted is not none) == options.steps
       and (view is :everything) == options.all
       and (options.all or view == :page(options.page else 1))
       and reported == observations.plain_parse(words)
+      and if options.not_word is some(word) {
+        excluded == observations.traits_in(word) and excluded.size > 0
+      } else {
+        excluded.size == 0
+      }
   }
 
   claim if succeeds { report.search returned _ }
   claim report.search.calls.size <= 1
 
   // The words are refused just when one isn't an observation, or too many are different.
-  claim (fails Mistake(_)) == not observations.is_allowed(words)
+  claim (fails Mistake(_))
+    == not (observations.is_allowed(words)
+      and if options.not_word is some(word) { observations.is_observation(word) } else { true })
 
   observed = observations.parse(words)
+  ruled_out = if options.not_word is some(word) { observations.parse_word(word) } else { [] }
 
   started = if options.time { Clock.monotonic() } else { none }
-  piles = exhibit.collection.identify(observed)
+  piles = exhibit.collection.identify(observed, ruled_out)
   steps = if options.steps { exhibit.collection.steps(observed) } else { none }
   if started is some(start) { Log.line("the search took {Clock.monotonic() - start}") }
 
@@ -113,7 +141,7 @@ fn find(words: [Text], options: Find) {
       exhibit.collection,
       index => bundles.invent(index),
       observed,
-      [],
+      ruled_out,
       piles,
       steps,
       options.view(),
@@ -171,7 +199,7 @@ fn main() -> u8 {
   claim (result == 3) == (io.with_stdout failed)
 
   // Words that are refused count as a wrong command line.
-  claim if observations.parse failed { result == 2 }
+  claim if observations.parse failed or observations.parse_word failed { result == 2 }
 
   run() catch e {
     return match e {

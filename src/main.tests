@@ -27,10 +27,11 @@ test "a command's help lists its options" with scenarios {
   expected = """
     usage: moths find [options] OBSERVATIONS...
     list the cards that fall for observations like oak or gray/brown, and explain the wrong ones
-      --page N  show page N of each pile, at five cards a page (at least 1)
-      --all     show every card that fell
-      --steps   show what each observation did to the pile
-      --time    say how long the search took, on standard error
+      --not TRAIT  put aside the moths that have this trait, or any of several like oak/birch
+      --page N     show page N of each pile, at five cards a page (at least 1)
+      --all        show every card that fell
+      --steps      show what each observation did to the pile
+      --time       say how long the search took, on standard error
       -h, --help
     """
 
@@ -93,6 +94,37 @@ test "find says what's wrong with a choice of traits" with scenarios {
   })
 }
 
+test "the word after --not is refused like an observation, but after them" with scenarios {
+  (words, reason) = each(
+    ("eyed --not mauve", "mauve isn't a trait (see moths traits)"),
+    ("eyed --not oak/", "oak/ has an empty part (put a trait on each side of every /)"),
+    ("eyed --not gray/oak", "gray/oak mixes traits of different features (see moths traits)"),
+    ("--not mauve eyed purple", "purple isn't a trait (see moths traits)"),
+    (
+      "--not mauve {food_pairs()[..101].join(" ")}",
+      "a search can't have more than 100 different observations",
+    ),
+  )
+
+  with_tool(() => {
+    expect run_command("find {words}")
+      == CommandResult { exit_code: 2, stderr: "moths: {reason}\n" }
+  })
+}
+
+test "a second --not is refused, however it's written" with scenarios {
+  words = each("--not oak --not tiny", "--not oak --all --not oak", "--not=oak --not=tiny")
+  refusal = "moths: --not was given twice, but it can take traits joined by / (see --help)\n"
+  with_tool(() => {
+    expect run_command("find eyed {words}") == CommandResult { exit_code: 2, stderr: refusal }
+  })
+}
+
+test "--not needs a word that isn't empty, and an observation beside it" with scenarios {
+  words = each("eyed --not", "eyed --not=", "eyed --not --all", "--not oak")
+  with_tool(() => { expect run_command("find {words}").exit_code == 2 })
+}
+
 test "find refuses page 0, and a page together with --all" with scenarios {
   refusal = "moths: --page and --all can't be used together (see --help)\n"
   with_tool(() => {
@@ -109,8 +141,8 @@ test "the usual command lines don't need cli" {
 
 test "a command line that's read without cli means the same to cli" {
   numbers = "0 1 007 +2 -3 1000001 9223372036854775807 9223372036854775808".words().list()
-  choices =
-    numbers + "oak|Oak|oak/elm|purple||-|--|--all|--page|--steps|--time|--help".split('|').list()
+  choices = numbers
+    + "oak|Oak|oak/elm|purple||-|--|--not|--all|--page|--steps|--time|--help".split('|').list()
   command = each("find", "card", "traits")
   for first in choices {
     for second in choices {

@@ -22,11 +22,11 @@ spec fn trait_called(name: [u8]) -> Trait? {
 }
 
 // The traits that a word names, in order.
-spec fn traits_in(word: [u8]) -> [Trait] {
+pub spec fn traits_in(word: [u8]) -> [Trait] {
   without_repeats(word.parts('/').filter_map(name => trait_called(name)))
 }
 
-spec fn is_observation(word: [u8]) -> Bool {
+pub spec fn is_observation(word: [u8]) -> Bool {
   (every name in word.parts('/') { trait_called(name) is not none })
     and is_of_one_feature(traits_in(word))
 }
@@ -91,7 +91,7 @@ proof fn count_never_shrinks(words: [Text], done: Int) {
 }
 
 // Reads a word such as gray/brown. A trait that's named twice counts once.
-fn parse_word(word: Str) -> Observation {
+pub fn parse_word(word: Str) -> Observation {
   claim succeeds == is_observation(word)
   claim if succeeds { result == traits_in(word) }
 

@@ -417,3 +417,296 @@ FALSE DROPS: 383 (showing 1 to 5)
   eyed: yes, which cut holes 39 44 48 55
 
 Page 1 of 77. For more, use --page 2 or --all.
+$ moths find eyed green night birch --not giant
+hole        1       9       17      25      33      41      49      57
+eyed        ......................................|....|...|......|.........
+green       |...|.....|.....................|...............................
+night       ........|......................|......|..............|..........
+birch       .................|...|......................|...........|.......
+needles     |...|...|.|......|...|.........||.....|....||..|.....||.|.......
+
+15 needles went through 1,000,000 cards, and 84 fell out.
+
+Not giant: 19 put aside, 65 left.
+
+TRUE MATCHES: 59 (showing 1 to 5)
+
+#2524 Stenopasta flexinotata
+  eyed green medium combed winter night moor birch
+
+#7412 Selenomene obtusipicta
+  eyed green tiny combed winter night farmland birch
+
+#15339 Acrolepis curvigera
+  eyed green medium combed winter night marsh birch
+
+#16852 Amphiphila brevimargo
+  eyed green medium combed autumn night garden birch
+
+#20259 Phyllodora multipuncta
+  eyed green large clubbed winter night meadow birch
+
+FALSE DROPS: 6 (showing 1 to 5)
+
+#57859 Platyptera gracilipuncta
+  checkered green large feathery spring night riverbank birch
+  eyed: NO, it has checkered instead, but
+    hole 39 was cut by night
+    hole 44 was cut by checkered and large
+    hole 48 was cut by spring
+    hole 55 was cut by riverbank
+  green: yes, which cut holes 1 5 11 33
+  night: yes, which cut holes 9 32 39 54
+  birch: yes, which cut holes 18 22 45 57
+
+#105247 Anisoplaga crassiceps
+  bordered green large combed spring night riverbank birch
+  eyed: NO, it has bordered instead, but
+    hole 39 was cut by bordered and night
+    hole 44 was cut by large
+    hole 48 was cut by spring
+    hole 55 was cut by riverbank
+  green: yes, which cut holes 1 5 11 33
+  night: yes, which cut holes 9 32 39 54
+  birch: yes, which cut holes 18 22 45 57
+
+#274559 Leptosoma longipuncta
+  checkered green medium threadlike spring night orchard birch
+  eyed: NO, it has checkered instead, but
+    hole 39 was cut by night
+    hole 44 was cut by checkered
+    hole 48 was cut by spring
+    hole 55 was cut by medium
+  green: yes, which cut holes 1 5 11 33
+  night: yes, which cut holes 9 32 39 54
+  birch: yes, which cut holes 18 22 45 57
+
+#481555 Sphinogaster fragilimacula
+  checkered green medium feathery spring night farmland birch
+  eyed: NO, it has checkered instead, but
+    hole 39 was cut by night
+    hole 44 was cut by checkered
+    hole 48 was cut by spring
+    hole 55 was cut by medium
+  green: yes, which cut holes 1 5 11 33
+  night: yes, which cut holes 9 32 39 54
+  birch: yes, which cut holes 18 22 45 57
+
+#852591 Glyphostigma mollicollis
+  checkered green medium threadlike spring night garden birch
+  eyed: NO, it has checkered instead, but
+    hole 39 was cut by night
+    hole 44 was cut by checkered
+    hole 48 was cut by spring
+    hole 55 was cut by medium
+  green: yes, which cut holes 1 5 11 33
+  night: yes, which cut holes 9 32 39 54
+  birch: yes, which cut holes 18 22 45 57
+
+Page 1 of 12. For more, use --page 2 or --all.
+$ moths find spotted gray/brown dusk/night oak --not tiny/large --steps --page 2
+hole        1       9       17      25      33      41      49      57
+spotted     ......|..........................|...................|..|.......
+gray        ...........||.............|...........|.........................
+/brown      .|.....|.............................|......|...................
+dusk        .|......................|....................|.|................
+/night      ........|......................|......|..............|..........
+oak         |..........|..................|...|.............................
+needles     ||....|||..||...........|.|...||.||..||.....||.|.....|..|.......
+
+20 needles went through 1,000,000 cards, and 630 fell out.
+
+STEPS
+  1. spotted: 1,000,000 went in, 91,066 fell (83,282 true, 7,784 false)
+  2. gray/brown: 91,066 went in, 15,179 fell (13,836 true, 1,343 false)
+  3. dusk/night: 15,179 went in, 8,330 fell (6,963 true, 1,367 false)
+  4. oak: 8,330 went in, 630 fell (302 true, 328 false)
+
+Not tiny/large: 146 put aside, 484 left.
+
+TRUE MATCHES: 188 (showing 6 to 10)
+
+#19315 Dendrogramma latipes
+  spotted gray small combed autumn dusk mountain oak
+
+#19343 Nyctomorpha fragilipennis
+  spotted gray small feathery autumn night hedgerow oak
+
+#35438 Selenochroa lunicomis
+  spotted gray small combed summer night dunes oak
+
+#39321 Oxybia obtusipalpis
+  spotted brown small feathery autumn night heath oak
+
+#44808 Protosoma planilinea
+  spotted brown giant clubbed summer night orchard oak
+
+FALSE DROPS: 296 (showing 6 to 10)
+
+#23807 Leptomima paucicosta
+  spotted gray small threadlike summer night heath beech
+  spotted: yes, which cut holes 7 34 54 57
+  gray: yes, which cut holes 12 13 27 39
+  brown: NO, and the card hung on at holes 2 8 38 45
+  dusk: NO, and the card hung on at holes 2 46 48
+  night: yes, which cut holes 9 32 39 54
+  oak: NO, it has beech instead, but
+    hole  1 was cut by small
+    hole 12 was cut by gray
+    hole 31 was cut by heath
+    hole 35 was cut by summer
+
+#25978 Cyclomima falcivena
+  spotted gray small combed summer dusk woodland moss
+  spotted: yes, which cut holes 7 34 54 57
+  gray: yes, which cut holes 12 13 27 39
+  brown: NO, and the card hung on at hole 38
+  dusk: yes, which cut holes 2 25 46 48
+  night: NO, and the card hung on at holes 9 32
+  oak: NO, it has moss instead, but
+    hole  1 was cut by small
+    hole 12 was cut by gray
+    hole 31 was cut by combed
+    hole 35 was cut by summer
+
+#30620 Brachypoda luniformis
+  spotted black giant feathery winter night heath oak
+  spotted: yes, which cut holes 7 34 54 57
+  gray: NO, it has black instead, but
+    hole 12 was cut by giant and oak
+    hole 13 was cut by winter
+    hole 27 was cut by giant
+    hole 39 was cut by night
+  brown: NO, and the card hung on at holes 2 8 38 45
+  dusk: NO, and the card hung on at holes 2 25 46 48
+  night: yes, which cut holes 9 32 39 54
+  oak: yes, which cut holes 1 12 31 35
+
+#34064 Oxycampa brevigera
+  spotted gray small combed spring dusk orchard poplar
+  spotted: yes, which cut holes 7 34 54 57
+  gray: yes, which cut holes 12 13 27 39
+  brown: NO, and the card hung on at holes 8 38 45
+  dusk: yes, which cut holes 2 25 46 48
+  night: NO, and the card hung on at hole 9
+  oak: NO, it has poplar instead, but
+    hole  1 was cut by small
+    hole 12 was cut by gray and orchard
+    hole 31 was cut by combed
+    hole 35 was cut by orchard
+
+#38825 Astrogaster denticauda
+  spotted brown medium combed spring dusk orchard dock
+  spotted: yes, which cut holes 7 34 54 57
+  gray: NO, and the card hung on at holes 13 39
+  brown: yes, which cut holes 2 8 38 45
+  dusk: yes, which cut holes 2 25 46 48
+  night: NO, and the card hung on at holes 9 39
+  oak: NO, it has dock instead, but
+    hole  1 was cut by dock
+    hole 12 was cut by orchard
+    hole 31 was cut by combed
+    hole 35 was cut by orchard
+
+Page 2 of 60. For more, use --page 3 or --all.
+$ moths find eyed green/blue night birch feathery --not Winter/SPRING/winter --all
+hole        1       9       17      25      33      41      49      57
+eyed        ......................................|....|...|......|.........
+green       |...|.....|.....................|...............................
+/blue       ......|..|...................|............|.....................
+night       ........|......................|......|..............|..........
+birch       .................|...|......................|...........|.......
+feathery    ..|...........................|..........|.....................|
+needles     |.|.|.|.|||......|...|.......||||.....|..||||..|.....||.|......|
+
+23 needles went through 1,000,000 cards, and 44 fell out.
+
+Not winter/spring: 32 put aside, 12 left.
+
+TRUE MATCHES: 12
+
+#34045 Tricholepis miniformis
+  eyed blue large feathery autumn night dunes birch
+
+#86682 Eurymima mollicosta
+  eyed green giant feathery summer night hedgerow birch
+
+#105341 Ceratonota falcicollis
+  eyed green tiny feathery summer night riverbank birch
+
+#179321 Dasypoda obtusipalpis
+  eyed green large feathery summer night riverbank birch
+
+#208993 Lophopoda rotundipennis
+  eyed green giant feathery autumn night hedgerow birch
+
+#291145 Ceratophila semiformis
+  eyed blue giant feathery summer night marsh birch
+
+#396485 Protonota acuticornis
+  eyed blue large feathery autumn night mountain birch
+
+#411898 Lophogaster paucifera
+  eyed green medium feathery autumn night farmland birch
+
+#505790 Stenomima angustipes
+  eyed blue giant feathery autumn night farmland birch
+
+#670257 Trichoplaga minicosta
+  eyed blue giant feathery autumn night mountain birch
+
+#718311 Stenocera falcigutta
+  eyed green small feathery summer night garden birch
+
+#900672 Acrophora curviceps
+  eyed blue tiny feathery summer night moor birch
+
+FALSE DROPS: 0
+$ moths find eyed green night birch --not combed/clubbed/feathery --page 4
+hole        1       9       17      25      33      41      49      57
+eyed        ......................................|....|...|......|.........
+green       |...|.....|.....................|...............................
+night       ........|......................|......|..............|..........
+birch       .................|...|......................|...........|.......
+needles     |...|...|.|......|...|.........||.....|....||..|.....||.|.......
+
+15 needles went through 1,000,000 cards, and 84 fell out.
+
+Not combed/clubbed/feathery: 68 put aside, 16 left.
+
+TRUE MATCHES: 13 (the last is on page 3)
+
+FALSE DROPS: 3 (the last is on page 1)
+$ moths find eyed green night birch tiny --not moss
+hole        1       9       17      25      33      41      49      57
+eyed        ......................................|....|...|......|.........
+green       |...|.....|.....................|...............................
+night       ........|......................|......|..............|..........
+birch       .................|...|......................|...........|.......
+tiny        .....|..........|.........................|..........|..........
+needles     |...||..|.|.....||...|.........||.....|...|||..|.....||.|.......
+
+18 needles went through 1,000,000 cards, and 12 fell out.
+
+Not moss: 0 put aside, 12 left.
+
+TRUE MATCHES: 12 (showing 1 to 5)
+
+#7412 Selenomene obtusipicta
+  eyed green tiny combed winter night farmland birch
+
+#105341 Ceratonota falcicollis
+  eyed green tiny feathery summer night riverbank birch
+
+#121117 Dendrocera spinifrons
+  eyed green tiny feathery winter night dunes birch
+
+#137179 Astrostigma tenuidorsa
+  eyed green tiny feathery winter night garden birch
+
+#459160 Actinogramma flexicornis
+  eyed green tiny clubbed summer night meadow birch
+
+FALSE DROPS: 0
+
+Page 1 of 3. For more, use --page 2 or --all.
