@@ -130,11 +130,11 @@ def heading(pile, page):
     return f"{len(pile):,} (showing {shown[0]:,} to {shown[-1]:,})"
 
 
-def check_pages(wanted, piles):
+def check_pages(words, piles):
     """A page is found from each block's counts, so it has to agree with the whole list."""
     last_pages = [last_page(pile) for pile in piles]
     for page in {1, 2} | {number for last in last_pages for number in [last // 2 + 1, last, last + 1]}:
-        text = moths("find", *wanted, "--page", str(page)).stdout
+        text = moths("find", *words, "--page", str(page)).stdout
         shown = re.findall(r"^#(\d+)", text, re.M)
         assert shown == [str(card[0]) for pile in piles for card in pile[5 * page - 5 : 5 * page]]
 
@@ -176,6 +176,21 @@ def check_search(wanted):
         assert moths("find", *wanted, *options, "--steps").stdout == expected, wanted
 
 
+def check_not(wanted, word):
+    """It prints what it would without --not, less the moths that have those traits, and one more line."""
+    ruled_out, words = named_traits([word.lower()]), [*wanted, "--not", word]
+    asked, fallen = union(trait_bits, ruled_out), find_all(wanted)
+    left = [[card for card in pile if not all_traits[card[0] - 1] & asked] for pile in fallen]
+    put_aside = [card for pile in fallen for card in pile if all_traits[card[0] - 1] & asked]
+    line = f"\nNot {'/'.join(ruled_out)}: {len(put_aside):,} put aside, {sum(map(len, left)):,} left.\n"
+
+    for options in [["--all"], ["--all", "--steps", "--time"]]:
+        summary, text = moths("find", *words, *options).stdout.split("\nTRUE MATCHES: ")
+        assert summary == moths("find", *wanted, *options).stdout.split("\nTRUE MATCHES: ")[0] + line, words
+        assert [read_pile(pile) for pile in text.split("FALSE DROPS: ")] == left, words
+    check_pages(words, left)
+
+
 def check_card(number):
     """A card that's drawn is the one that searches list."""
     text, own = moths("card", str(number)).stdout, species[number - 1].split()
@@ -207,6 +222,17 @@ foods = any_trait[-1].split("/")
 largest = ["/".join(offered) for size in [24, 23, 22] for offered in itertools.combinations(foods, size)][:100]
 check_search(["eyed", "green", *largest[:1:-1]])
 
+# Needling for oak would lose 680 of the first search's true matches.
+check_search(["eyed", "green"])
+check_not(["eyed", "green"], "oak")
+check_not(["oak"], "oak")
+check_not("spotted gray/brown dusk/night oak".split(), "Brown/BLACK/brown")
+check_not(["summer", "winter"], "summer")
+check_not(["banded", "summer", "oak"], any_trait[-1])
+
+# The word after --not isn't one of the 100.
+check_not(["eyed", "green", *largest[:1:-1]], "tiny/giant")
+
 # However it's asked, the same question gets the same answer.
 answer = moths("find", "eyed", "green").stdout
 for words in ["eyed green", "EYED Green eyed", "eyed green --time", "--page 1 eyed green"]:
@@ -224,9 +250,11 @@ def search_ms(*words):
 
 
 assert search_ms("dawn") < 25
+assert search_ms("dawn", "--not", "oak/birch") < 25
 
 # The build that scripts get is over ten times slower than the one from `stet build`.
 assert search_ms(*any_trait) < 150
+assert search_ms("dawn", "--not", any_trait[-1]) < 150
 
 # The steps cost about one more search. A search for each of them would cost fifty.
 assert search_ms(*largest, "--steps") < 10 * search_ms(*largest)
