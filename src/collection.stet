@@ -234,6 +234,9 @@ pub spec fn Piles.answer(self, moths: [Moth], observed: [Observation], ruled_out
   @matches.all() == plain_left(moths, plain_matches(moths, observed), ruled_out)
     and @false_drops.all() == plain_left(moths, plain_false_drops(moths, observed), ruled_out)
     and @put_aside.all() == plain_put_aside(moths, observed, ruled_out)
+    // The cards put aside and the cards left add up to those that fell out.
+    and @put_aside.size + @matches.size + @false_drops.size
+      == plain_matches(moths, observed).size + plain_false_drops(moths, observed).size
 }
 
 fn Pile.new(search: Search, kind: Kind, take block_sizes: List<u16>) -> Pile {
@@ -259,6 +262,15 @@ pub simd fn Collection.identify(self, observed: [Observation], ruled_out: [Trait
   claim every index, moth in @moths {
     result.false_drops.has(index)
       == (not is_match(moth, observed) and falls(moth, observed) and not has_any(moth, ruled_out))
+  }
+
+  // No moth that has a ruled-out trait is left, and no other moth is put aside.
+  claim every index, moth in @moths {
+    if any trait in ruled_out { moth.traits.has(trait) } {
+      not result.matches.has(index) and not result.false_drops.has(index)
+    } else {
+      not result.put_aside.has(index)
+    }
   }
 
   claim every card: Int {
@@ -291,6 +303,8 @@ pub simd fn Collection.identify(self, observed: [Observation], ruled_out: [Trait
     put_aside[number] = u16(blocks.count(fallen.put_aside))
   }
 
+  proof found_is_left(search, @moths.size)
+  proof piles_add_up(search, @moths.size)
   Piles {
     matches: Pile(search, :matches, matches),
     false_drops: Pile(search, :false_drops, false_drops),

@@ -110,7 +110,7 @@ proof fn the_rest_are_false(
   rest: Block,
 ) {
   require search.are_fallen(fallen, number), search.are_found(:matches, matches, number)
-  require rest == blocks.difference(fallen, matches)
+  require rest == blocks.difference(fallen, matches), search.ruled_out.size == 0
   claim search.are_found(:false_drops, rest, number)
 }
 
@@ -158,9 +158,51 @@ proof fn block_is_counted(search: Search, step: Step, number: Size, right: Block
 
 proof fn all_are_counted(search: Search, step: Step) {
   require search.is_counted(step, blocks.block_count(search.collection.deck.size))
+  require search.ruled_out.size == 0
   claim step.matches == plain_matches(search.collection.moths, search.observed).size
   claim step.false_drops == plain_false_drops(search.collection.moths, search.observed).size
 
   blocks_cover_the_deck(search, :matches)
   blocks_cover_the_deck(search, :false_drops)
+}
+
+// Skipping the ruled-out moths on the way leaves the same cards as taking them out afterward.
+proof fn found_is_left(search: Search, end: Int) {
+  moths = search.collection.moths
+
+  require 0 <= end <= moths.size
+
+  claim search.found(:matches, 0, end) == plain_left(
+    moths,
+    range_list(0, end).filter(card => is_match(moths[card], search.observed)),
+    search.ruled_out,
+  )
+  claim search.found(:false_drops, 0, end) == plain_left(
+    moths,
+    range_list(0, end).filter(card => {
+      not is_match(moths[card], search.observed) and falls(moths[card], search.observed)
+    }),
+    search.ruled_out,
+  )
+
+  if end > 0 { found_is_left(search, end - 1) }
+}
+
+// Each card that fell is in exactly one pile.
+proof fn piles_add_up(search: Search, end: Int) {
+  moths = search.collection.moths
+
+  require 0 <= end <= moths.size
+
+  claim search.found(:put_aside, 0, end).size
+      + search.found(:matches, 0, end).size
+      + search.found(:false_drops, 0, end).size
+    == range_list(0, end).filter(card => is_match(moths[card], search.observed)).size
+      + range_list(0, end)
+        .filter(card => {
+          not is_match(moths[card], search.observed) and falls(moths[card], search.observed)
+        }).size
+
+  matches_fall(moths, search.observed)
+  if end > 0 { piles_add_up(search, end - 1) }
 }
