@@ -15,6 +15,7 @@ by accident. Those are the *false drops*.
     tmp/moths find eyed green night birch        # the first five true matches and false drops
     tmp/moths find eyed green night birch --page 2
     tmp/moths find spotted gray/brown oak        # gray or brown
+    tmp/moths find eyed green --not oak          # but it wasn't on oak
     tmp/moths find spotted oak --steps           # what each observation did to the pile
     tmp/moths find oak --all --time > tmp/oak    # every card, and how long the search took
     tmp/moths card 57859                         # draws a card, and the notches of each trait
@@ -42,7 +43,7 @@ can have up to 100 different ones. Each sorts the pile left by the one before. I
 one at a time, and whatever falls is gathered, so two of gray's holes and two of brown's aren't enough.
 A true match has a trait of every observation.
 
-A false drop gives a verdict on every trait that you named, even one that it didn't fall for:
+A false drop gives a verdict on every trait of your observations, even one that it didn't fall for:
 
       dusk: NO, and the card hung on at holes 2 46
 
@@ -56,6 +57,19 @@ the piles, where true and false go by the observations so far:
       2. gray/brown: 91,066 went in, 15,179 fell (13,836 true, 1,343 false)
       3. dusk/night: 15,179 went in, 8,330 fell (6,963 true, 1,367 false)
       4. oak: 8,330 went in, 630 fell (302 true, 328 false)
+
+### What it wasn't
+
+`--not` takes one word, written like an observation, and puts aside the fallen cards whose moths have
+any of its traits. It can be given once, so write `--not oak/birch` to rule out both. The drawing, the
+count of what fell, the warnings and the steps stay as they are. After them,
+`moths find eyed green night birch --not giant` adds this, and the piles hold just what's left:
+
+    Not giant: 19 put aside, 65 left.
+
+It reads what's written on the fallen cards, and doesn't needle them. Needles can show that a moth
+lacks a trait, but never that it has one. In `moths find eyed green --not oak`, one more shake for oak
+would also throw away 680 of the 6,867 true matches, whose other traits happen to cut oak's holes.
 
 ## Speed
 
@@ -72,20 +86,25 @@ of the program, which all runs share.
 
 Offering every trait of all eight features takes about 1.3 ms, and maps nearly all of the program. The
 largest search, of 100 observations with over 20 food plants each, takes about 20 ms. `--steps` makes
-one more pass, which about doubles a search's time.
+one more pass, which about doubles a search's time. `--not` reads one more bit array for each of its
+traits, where cards fell.
 
 `bench/busy_day.py tmp/old tmp/moths` times builds on the 500 runs of a busy day at the exhibit, and
 checks that they print the same.
 
 ## What's proved
 
-These hold for any observations, and for any page or `--all`. `report.plain_search` says what a
-search has to print, going by a plain check of every species, and `report.search` is proved to
-produce just those bytes, unless writing them fails.
+These hold for any observations, with or without `--not`, and for any page or `--all`.
+`report.plain_search` says what a search has to print, going by a plain check of every species, and
+`report.search` is proved to produce just those bytes, unless writing them fails.
 
 - **The piles.** The true matches are exactly the species that have a trait of every observation, so
   none is missed. The false drops are exactly the other species whose cards, for every observation,
-  are notched at all four holes of at least one of its traits.
+  are notched at all four holes of at least one of its traits. Both leave out the moths that have a
+  ruled-out trait, and no others.
+- **Ruling out.** The cards put aside are exactly those that fell and whose moths have a ruled-out
+  trait. They and the cards left add up to those that fell out. With `--not`, and only then, a line
+  gives its traits and both counts. What comes above that line is the same as without it.
 - **Steps.** With `--steps`, and only then, every observation has its line. What fell, true and false,
   is what a search for just the observations so far finds. What went in is what fell the step before,
   or at first the whole deck. The rest of the output is the same.
@@ -93,16 +112,16 @@ produce just those bytes, unless writing them fails.
   of the pile, in card order, and each card is on exactly one page. `--all` lists each card once.
 - **The moths.** A card is listed with its own number and name, and with the traits that it was
   punched from. Each of the million species has one trait of each feature.
-- **Explanations.** A false drop has one verdict for each different trait, in the order first named.
-  It says "yes" just when the moth has the trait, and gives that trait's holes. Otherwise it lists
-  just the trait's uncut holes, in rising order. If there are none, it names the trait that the moth
-  has instead, and has a line for each of the four needles. That line names at least one trait, and
-  just those that the moth really has and that notch that hole.
-- **The question.** `find` searches all million species, for just the observations in its words, and
-  shows the page that you asked for. Of repeated traits in a word, or words with the same traits, it
-  keeps the first. It refuses the words just when a part of one isn't a trait, one mixes features, or
-  more than 100 are different, and then exits with 2. `card` picks the moth that has the number you
-  gave.
+- **Explanations.** A false drop has one verdict for each different trait of the observations, in the
+  order first named. It says "yes" just when the moth has the trait, and gives that trait's holes.
+  Otherwise it lists just the trait's uncut holes, in rising order. If there are none, it names the
+  trait that the moth has instead, and has a line for each of the four needles. That line names at
+  least one trait, and just those that the moth really has and that notch that hole.
+- **The question.** `find` searches all million species, for just the observations in its words,
+  rules out just the traits of the word after `--not`, and shows the page that you asked for. Of
+  repeated traits in a word, or observations with the same traits, it keeps the first. It refuses the
+  words just when a part of one isn't a trait, one mixes features, or more than 100 observations are
+  different, and then exits with 2. `card` picks the moth that has the number you gave.
 - **Lost output.** All output, help included, goes through one writer. If that reports a failure, the
   program exits with 3, and it gives 3 for nothing else.
 - **The code.** Each trait notches four holes, and no two traits the same four.
@@ -111,14 +130,16 @@ produce just those bytes, unless writing them fails.
 
 ### Where the proofs stop
 
-- They start once the command line has been read into words and a page number, or `--all`.
+- They start once the command line has been read into words, any word after `--not`, and a page
+  number or `--all`.
 - They end at the bytes that are handed over to be printed. They go by a record of those, which
   `send` in src/spool.stet keeps as it hands them over. That it's the only way out, and that the bytes
   reach standard output, is only tested.
 - They take as given which holes each trait notches, which traits a species is dealt, and its name.
-- The drawing and the sentences above the piles, "(showing 1 to 5)" and the line about the next page
-  are proved to be made from the right traits and counts. What they then say is only tested, except
-  that the check behind "No moth has more than one" is proved to pass only when no moth could match.
+- The drawing, the count of needles and fallen cards, the warnings, "(showing 1 to 5)" and the line
+  about the next page are proved to be made from the right traits and counts. What they then say is
+  only tested, except that the check behind "No moth has more than one" is proved to pass only when no
+  moth could match.
 - The proof that nothing panics leaves out running out of memory, and assumes that the runtime's own
   input and output don't panic. It doesn't cover making the tables, where a panic stops the build.
 
@@ -128,9 +149,10 @@ those tests are proved to pass.
 ## What's only tested
 
 test/million.py compares what the built program prints with a plain check of all million species,
-pages, steps and explanations included. It and the other tests also cover:
+pages, steps, `--not` and explanations included. It and the other tests also cover:
 
 - Reading the command line, the help, what each refusal says, and the other exit codes.
+- That a second `--not` is refused, and that the observations' mistakes come before its word's.
 - What `card` and `traits` print, and that it agrees with what a search lists.
 - The rest of a search's text, as described above.
 - That each species has its own name.

@@ -13,6 +13,7 @@ import ./traits { Trait }
 
 // Identifies moths by pushing needles through a million edge-notched cards.
 // Try: moths find spotted gray/brown dusk/night oak --steps
+// Or:  moths find eyed green --not oak
 data Options { command: Command }
 
 type Command =

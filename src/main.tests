@@ -17,9 +17,10 @@ test "a run needs a command" with scenarios {
   })
 }
 
-test "the help shows a choice of traits, and the steps" with scenarios {
+test "the help shows a choice of traits, the steps and --not" with scenarios {
   with_tool(() => {
     expect run_command("--help").stdout.contains("find spotted gray/brown dusk/night oak --steps")
+    expect run_command("--help").stdout.contains("find eyed green --not oak")
   })
 }
 
