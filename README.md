@@ -98,48 +98,48 @@ These hold for any observations, with or without `--not`, and for any page or `-
 `report.plain_search` says what a search has to print, going by a plain check of every species, and
 `report.search` is proved to produce just those bytes, unless writing them fails.
 
-- **The piles.** The true matches are exactly the species that have a trait of every observation, so
-  none is missed. The false drops are exactly the other species whose cards, for every observation,
-  are notched at all four holes of at least one of its traits. Both leave out the moths that have a
-  ruled-out trait, and no others.
-- **Ruling out.** The cards put aside are exactly those that fell and whose moths have a ruled-out
-  trait. They and the cards left add up to those that fell out. With `--not`, and only then, a line
-  gives its traits and both counts. What comes above that line is the same as without it.
+- **The piles.** Without `--not`, the true matches are exactly the species that have a trait of every
+  observation, so none is missed. The false drops are exactly the other species whose cards fall. A
+  card falls when every observation has a trait whose four holes are all notched on it.
+- **Ruling out.** `--not` takes from both piles the moths that have a ruled-out trait, and no others.
+  The cards put aside and the cards left add up to those that fell out. With `--not`, and only then,
+  a line gives its traits and both counts. What comes above that line is the same as without it.
 - **Steps.** With `--steps`, and only then, every observation has its line. What fell, true and false,
-  is what a search for just the observations so far finds. What went in is what fell the step before,
-  or at first the whole deck. The rest of the output is the same.
-- **Counts and pages.** The count in each pile's heading is exact. A page lists exactly its stretch
-  of the pile, in card order, and each card is on exactly one page. `--all` lists each card once.
+  is what a search for just the observations so far finds, without `--not`. What went in is what fell
+  the step before, or at first the whole deck. The rest of the output is the same.
+- **Counts and pages.** The count in each pile's heading is exact. The pages list a pile in card
+  order, and each card is on exactly one page. `--all` lists each card once.
 - **The moths.** A card is listed with its own number and name, and with the traits that it was
   punched from. Each of the million species has one trait of each feature.
-- **Explanations.** A false drop has one verdict for each different trait of the observations, in the
-  order first named. It says "yes" just when the moth has the trait, and gives that trait's holes.
-  Otherwise it lists just the trait's uncut holes, in rising order. If there are none, it names the
-  trait that the moth has instead, and has a line for each of the four needles. That line names at
-  least one trait, and just those that the moth really has and that notch that hole.
-- **The question.** `find` searches all million species, for just the observations in its words,
-  rules out just the traits of the word after `--not`, and shows the page that you asked for. Of
-  repeated traits in a word, or observations with the same traits, it keeps the first. It refuses the
-  words just when a part of one isn't a trait, one mixes features, or more than 100 observations are
-  different, and then exits with 2. `card` picks the moth that has the number you gave.
-- **Lost output.** All output, help included, goes through one writer. If that reports a failure, the
-  program exits with 3, and it gives 3 for nothing else.
+- **Explanations.** A false drop has one verdict for each different trait that you observed, in the
+  order first named.
+  - If the moth has the trait, it says "yes" and gives the trait's holes.
+  - If some of the trait's holes are uncut, it lists just those, in rising order.
+  - Otherwise it names the trait that the moth has instead. For each of the four needles, it names
+    just those of the moth's own traits that notch that hole, and there's always at least one.
+- **The question.** `find` searches all million species for just your observations, rules out just the
+  traits of the word after `--not`, and shows the page that you asked for. If you repeat a trait within
+  a word, or an observation, it keeps the first. `card` picks the moth that has the number you gave.
+- **Refusals.** `find` refuses its words just when part of one isn't a trait, one mixes features (as
+  `gray/oak` does), or there are more than 100 different observations. It then exits with 2.
+- **Lost output.** If a write to standard output is reported as failed, even for the help, the program
+  exits with 3, and it gives 3 for nothing else. A reader that stops early ends it with 141 instead.
+  Standard error isn't covered, so a lost `--time` line goes unnoticed.
 - **The code.** Each trait notches four holes, and no two traits the same four.
-- **No crashes.** No command line makes the program panic, so no index, range or sum can go wrong.
-  Shaking the deck and finding a stretch of a pile always come to an end.
+- **No crashes.** No command line makes the program panic, as an index out of range or an overflow
+  would. Shaking the deck and finding a page's cards always come to an end.
 
 ### Where the proofs stop
 
-- They start once the command line has been read into words, any word after `--not`, and a page
-  number or `--all`.
-- They end at the bytes that are handed over to be printed. They go by a record of those, which
-  `send` in src/spool.stet keeps as it hands them over. That it's the only way out, and that the bytes
-  reach standard output, is only tested.
+- Apart from "No crashes", they start once the command line has been read. That its words, options and
+  numbers are read as you typed them is only tested.
+- They end at the bytes that are handed over to be printed, as `send` in src/spool.stet records them.
+  That those bytes reach standard output, and that nothing else does, is only tested.
 - They take as given which holes each trait notches, which traits a species is dealt, and its name.
-- The drawing, the count of needles and fallen cards, the warnings, "(showing 1 to 5)" and the line
-  about the next page are proved to be made from the right traits and counts. What they then say is
-  only tested, except that the check behind "No moth has more than one" is proved to pass only when no
-  moth could match.
+- Some of a search's text is only tested: the drawing, the line that says how many needles went in and
+  how many cards fell out, the warnings, and the notes on pages, such as "(showing 1 to 5)". The code
+  that writes them is proved to be given the right traits and counts. The check behind the warning
+  "No moth has more than one" is proved never to find a clash when a moth could match.
 - The proof that nothing panics leaves out running out of memory, and assumes that the runtime's own
   input and output don't panic. It doesn't cover making the tables, where a panic stops the build.
 
