@@ -31,3 +31,37 @@ These aren't bugs, but a user could notice them.
    call it a shake.
 3. **A `--time` line that can't be written is lost silently.** `find oak --time 2>/dev/full` exits
    with 0. Only lost standard output gives 3.
+
+## 2027-01-06, at 037746a
+
+**No bug found.** This review looked where the one above didn't.
+
+### What I tried
+- Every small search, against a separate model of all million species. For each of the 77 traits I
+  compared both piles of `--all` byte for byte, with 1,268,467 explanations in all. For all 5,929 pairs
+  I compared the counts and warnings of `find A B`, and the counts of `find A --not B`.
+- `card` for 5,662 numbers, at both ends of the deck and on each side of every block and thousand.
+- The quick reader of usual command lines against the general one, on all those pairs and on 22
+  spellings of a card or page number. They agree. Also each help page, and about 30 mistyped,
+  shortened, repeated or misplaced commands and options.
+- A 12 MB listing to a terminal, a socket and a small pipe, each blocking and not, while the program
+  was stopped and resumed over and over. No byte was lost or repeated. Ctrl-C's signal and three others
+  end a blocked listing, and a terminal that goes away gives exit code 3.
+- 32 runs at once, appending to a file, starting the program through a link and replacing it in
+  mid-run, an empty environment, one core and a 256 KB stack. Each gave the same listing. A search and
+  a card under valgrind printed the same, with no memory errors.
+- Running out of memory, which the proofs leave out. With 28 MB of address space the listing is
+  complete. With 24 MB or less the program fails at the start, and lists nothing.
+- README.md's sample false drop and steps, and NOTES.md's "one in fourteen". They're right.
+
+### For the owner to decide
+These aren't bugs, but a user could notice them.
+1. **`find brown` and `find night` have no false drops.** Only brown cuts hole 38, and only night cuts
+   hole 9, so no card is ever notched for either by accident. The other 75 traits all have some. A
+   visitor who tries just these likely words won't see what the exhibit is about, so a label should
+   suggest others.
+2. **The page footer's advice can't always be added to the last command.** `find oak --page 2` ends
+   with "For more, use --page 3 or --all." Adding `--page 3` works, since the last `--page` wins, which
+   neither README.md nor NOTES.md says. Adding `--all` is refused, with a clear message.
+3. **`moths --help` doesn't mention `--page`, `--all` or `--time`,** or that `moths find --help` has
+   them. A refusal such as "--page must be at least 1 (see --help)" doesn't say which help it means.
