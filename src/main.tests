@@ -121,6 +121,30 @@ test "a second --not is refused, however it's written" with scenarios {
   })
 }
 
+fn refusal_after_not(word: Str) -> CommandResult {
+  advice = "Traits can be joined by /, and observations go before --not (see --help)"
+  CommandResult {
+    exit_code: 2,
+    stderr: "moths: {word} comes after --not, which takes one word. {advice}\n",
+  }
+}
+
+test "the first observation after --not is refused, before any word is read" with scenarios {
+  (words, first) = each(
+    ("eyed green --not oak birch", "birch"),
+    ("eyed --not oak gray", "gray"),
+    ("--not oak eyed green", "eyed"),
+    ("--not=oak eyed green", "eyed"),
+    ("mauve --not oak --page 2 -- willow", "willow"),
+    ("--not mauve eyed purple", "eyed"),
+    ("--not mauve {food_pairs()[..101].join(" ")}", food_pairs()[0]),
+  )
+
+  with_tool(() => {
+    expect run_command("find {words}") == refusal_after_not(first)
+  })
+}
+
 test "--not needs a word that isn't empty, and an observation beside it" with scenarios {
   words = each("eyed --not", "eyed --not=", "eyed --not --all", "--not oak")
   with_tool(() => { expect run_command("find {words}").exit_code == 2 })
