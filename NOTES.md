@@ -20,6 +20,7 @@
 7. Each step's counts are exactly those of a search for just the observations so far.
 8. No moth that has a ruled-out trait is listed in either pile, and no other moth is put aside.
 9. The cards put aside and the cards left add up to those that fell out.
+10. A word that I type after `--not` is never searched for as something that I saw.
 
 ## Other rules that a user would notice
 - The deck is part of the program. No file is read or written.
@@ -35,6 +36,9 @@
 - The word after `--not` is read like an observation, after all of them, and doesn't count toward the
   100. A second `--not` is refused even if it has the same word. Like any wrong option, that's
   reported before any word is read.
+- An observation after `--not`'s word is refused even if it's also given before, or `--` is in
+  between. The message names the first. Help and other wrong options come before that refusal, and
+  it comes before any word is checked for being a trait.
 - `--not` may rule out an observed trait, or every trait of a feature, and that brings no warning.
 - `grey` isn't a trait, and `57,859` and `#57859` aren't card numbers.
 - Holes are numbered 1 to 64, and cards 1 to 1,000,000. Both piles are listed in card order.

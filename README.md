@@ -67,9 +67,12 @@ count of what fell, the warnings and the steps stay as they are. After them,
 
     Not giant: 19 put aside, 65 left.
 
-It reads what's written on the fallen cards, and doesn't needle them. Needles can show that a moth
-lacks a trait, but never that it has one. In `moths find eyed green --not oak`, one more shake for oak
-would also throw away 680 of the 6,867 true matches, whose other traits happen to cut oak's holes.
+Every observation has to come before `--not`. So `find eyed --not oak birch` is refused, as birch could
+be meant either way, and so is `find --not oak eyed`. The other options may stand anywhere.
+
+`--not` reads what's written on the fallen cards, and doesn't needle them. Needles can show that a
+moth lacks a trait, but never that it has one. In `moths find eyed green --not oak`, one more shake for
+oak would also throw away 680 of the 6,867 true matches, whose other traits happen to cut oak's holes.
 
 ## Speed
 
@@ -153,6 +156,7 @@ pages, steps, `--not` and explanations included. It and the other tests also cov
 
 - Reading the command line, the help, what each refusal says, and the other exit codes.
 - That a second `--not` is refused, and that the observations' mistakes come before its word's.
+- That an observation after `--not` is refused, and so never searched for.
 - What `card` and `traits` print, and that it agrees with what a search lists.
 - The rest of a search's text, as described above.
 - That each species has its own name.

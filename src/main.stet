@@ -75,13 +75,37 @@ fn read_command() -> Command {
     fail cli.invalid("moths", "--not was given twice, but it can take traits joined by /")
   }
 
+  if observation_after_not(words) is some(word) {
+    advice: LogLine = "Traits can be joined by /, and observations go before --not"
+    fail cli.invalid("moths", "--not takes one word, but {word} follows that word. {advice}")
+  }
+
   command
 }
 
 // cli keeps the last value of a repeated option, so the first --not would be dropped unnoticed.
 fn repeats_not(words: [Str]) -> Bool {
   options_end = words.find_where(word => word == "--") else words.size
-  words[..options_end].count(word => word == "--not" or word.starts_with("--not=")) > 1
+  words[..options_end].count(word => is_not_option(word)) > 1
+}
+
+fn is_not_option(word: Str) -> Bool { word == "--not" or word.starts_with("--not=") }
+
+// cli gathers observations from anywhere, so it takes the birch of `--not oak birch` for one.
+// These words have been accepted, so each is an option, an option's value or an operand.
+fn observation_after_not(words: [Str]) -> Str? {
+  var has_seen_not = false, is_value = false
+  for at, word in words {
+    if word == "--" {
+      return if has_seen_not { words.get(at + 1) } else { none }
+    }
+
+    if has_seen_not and not is_value and not word.starts_with("--") { return word }
+    if is_not_option(word) { has_seen_not = true }
+    is_value = word == "--not" or word == "--page"
+  }
+
+  none
 }
 
 fn Find.view(self) -> View {

@@ -101,9 +101,9 @@ test "the word after --not is refused like an observation, but after them" with 
     ("eyed --not mauve", "mauve isn't a trait (see moths traits)"),
     ("eyed --not oak/", "oak/ has an empty part (put a trait on each side of every /)"),
     ("eyed --not gray/oak", "gray/oak mixes traits of different features (see moths traits)"),
-    ("--not mauve eyed purple", "purple isn't a trait (see moths traits)"),
+    ("eyed purple --not mauve", "purple isn't a trait (see moths traits)"),
     (
-      "--not mauve {food_pairs()[..101].join(" ")}",
+      "{food_pairs()[..101].join(" ")} --not mauve",
       "a search can't have more than 100 different observations",
     ),
   )
@@ -126,7 +126,7 @@ fn refusal_after_not(word: Str) -> CommandResult {
   advice = "Traits can be joined by /, and observations go before --not (see --help)"
   CommandResult {
     exit_code: 2,
-    stderr: "moths: {word} comes after --not, which takes one word. {advice}\n",
+    stderr: "moths: --not takes one word, but {word} follows that word. {advice}\n",
   }
 }
 
@@ -143,6 +143,14 @@ test "the first observation after --not is refused, before any word is read" wit
 
   with_tool(() => {
     expect run_command("find {words}") == refusal_after_not(first)
+  })
+}
+
+test "help and wrong options come before the refusal of an observation after --not" with scenarios {
+  option = each("--help", "-h", "--not tiny", "--page 0", "--page", "--page 2 --all", "--nope")
+  with_tool(() => {
+    expect run_command("find eyed --not oak birch {option}")
+      == run_command("find eyed birch --not oak {option}")
   })
 }
 
@@ -261,7 +269,7 @@ test "a search is for what came before --not, and any later observation is refus
         expect e.reason is :too_few
       } else {
         expect line.observed.size > in_time
-        refusal: LogLine = "{line.observed[in_time]} comes after --not"
+        refusal: LogLine = "--not takes one word, but {line.observed[in_time]} follows"
         expect e.text().unquoted().starts_with(refusal.unquoted())
       }
 

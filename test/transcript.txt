@@ -710,3 +710,202 @@ TRUE MATCHES: 12 (showing 1 to 5)
 FALSE DROPS: 0
 
 Page 1 of 3. For more, use --page 2 or --all.
+$ moths find eyed green --not oak/birch --page 9 --page 2
+hole        1       9       17      25      33      41      49      57
+eyed        ......................................|....|...|......|.........
+green       |...|.....|.....................|...............................
+needles     |...|.....|.....................|.....|....|...|......|.........
+
+8 needles went through 1,000,000 cards, and 8,002 fell out.
+
+Not oak/birch: 577 put aside, 7,425 left.
+
+TRUE MATCHES: 6,588 (showing 6 to 10)
+
+#1035 Orthonota crassicornis
+  eyed green tiny threadlike spring day woodland grass
+
+#1052 Brachypoda quadrimargo
+  eyed green small clubbed spring dawn hedgerow elm
+
+#1121 Protonota unipalpis
+  eyed green medium feathery autumn dawn hedgerow heather
+
+#1141 Callibia planicollis
+  eyed green large feathery autumn dusk moor hazel
+
+#1145 Odontosoma semiformis
+  eyed green large feathery winter dusk garden ivy
+
+FALSE DROPS: 837 (showing 6 to 10)
+
+#8598 Rhizosoma rectifera
+  checkered green medium combed spring night moor bramble
+  eyed: NO, it has checkered instead, but
+    hole 39 was cut by night
+    hole 44 was cut by checkered
+    hole 48 was cut by spring
+    hole 55 was cut by medium
+  green: yes, which cut holes 1 5 11 33
+
+#12987 Hemiplaga nudipicta
+  clouded green large combed summer night riverbank apple
+  eyed: NO, it has clouded instead, but
+    hole 39 was cut by night
+    hole 44 was cut by large
+    hole 48 was cut by clouded
+    hole 55 was cut by riverbank
+  green: yes, which cut holes 1 5 11 33
+
+#14882 Lophophila brevicosta
+  eyed red small threadlike spring day garden heather
+  eyed: yes, which cut holes 39 44 48 55
+  green: NO, it has red instead, but
+    hole  1 was cut by small
+    hole  5 was cut by threadlike
+    hole 11 was cut by heather
+    hole 33 was cut by day
+
+#16263 Aeropoda pulchricomis
+  bordered green tiny clubbed spring day meadow privet
+  eyed: NO, it has bordered instead, but
+    hole 39 was cut by bordered
+    hole 44 was cut by day
+    hole 48 was cut by spring
+    hole 55 was cut by privet
+  green: yes, which cut holes 1 5 11 33
+
+#18272 Oxystigma uniceps
+  eyed silver small threadlike summer dawn hedgerow reed
+  eyed: yes, which cut holes 39 44 48 55
+  green: NO, it has silver instead, but
+    hole  1 was cut by small
+    hole  5 was cut by threadlike
+    hole 11 was cut by reed
+    hole 33 was cut by silver
+
+Page 2 of 1318. For more, use --page 3 or --all.
+$ moths find --steps eyed green --page 2 night birch --not=giant
+hole        1       9       17      25      33      41      49      57
+eyed        ......................................|....|...|......|.........
+green       |...|.....|.....................|...............................
+night       ........|......................|......|..............|..........
+birch       .................|...|......................|...........|.......
+needles     |...|...|.|......|...|.........||.....|....||..|.....||.|.......
+
+15 needles went through 1,000,000 cards, and 84 fell out.
+
+STEPS
+  1. eyed: 1,000,000 went in, 101,172 fell (83,522 true, 17,650 false)
+  2. green: 101,172 went in, 8,002 fell (7,130 true, 872 false)
+  3. night: 8,002 went in, 2,067 fell (1,770 true, 297 false)
+  4. birch: 2,067 went in, 84 fell (77 true, 7 false)
+
+Not giant: 19 put aside, 65 left.
+
+TRUE MATCHES: 59 (showing 6 to 10)
+
+#46546 Xylonota acutipalpis
+  eyed green small clubbed summer night heath birch
+
+#71131 Dendrodora fragilisigna
+  eyed green medium clubbed summer night woodland birch
+
+#86271 Dendrothrix tripalpis
+  eyed green medium clubbed spring night garden birch
+
+#105341 Ceratonota falcicollis
+  eyed green tiny feathery summer night riverbank birch
+
+#121117 Dendrocera spinifrons
+  eyed green tiny feathery winter night dunes birch
+
+FALSE DROPS: 6 (showing 6 to 6)
+
+#995561 Lophocampa molligutta
+  clouded green large threadlike spring night riverbank birch
+  eyed: NO, it has clouded instead, but
+    hole 39 was cut by night
+    hole 44 was cut by large
+    hole 48 was cut by clouded and spring
+    hole 55 was cut by riverbank
+  green: yes, which cut holes 1 5 11 33
+  night: yes, which cut holes 9 32 39 54
+  birch: yes, which cut holes 18 22 45 57
+
+Page 2 of 12. For more, use --page 3 or --all.
+$ moths find eyed green --not oak
+hole        1       9       17      25      33      41      49      57
+eyed        ......................................|....|...|......|.........
+green       |...|.....|.....................|...............................
+needles     |...|.....|.....................|.....|....|...|......|.........
+
+8 needles went through 1,000,000 cards, and 8,002 fell out.
+
+Not oak: 283 put aside, 7,719 left.
+
+TRUE MATCHES: 6,867 (showing 1 to 5)
+
+#102 Actinonota hirtimargo
+  eyed green large feathery summer dawn garden lichen
+
+#172 Dendrocampa pulchriceps
+  eyed green large threadlike autumn night marsh clover
+
+#450 Anisonota spinicauda
+  eyed green medium combed spring dawn heath privet
+
+#827 Anisoneura fleximargo
+  eyed green medium threadlike winter dawn farmland moss
+
+#919 Xylosoma gracilicincta
+  eyed green large feathery winter night hedgerow dock
+
+FALSE DROPS: 852 (showing 1 to 5)
+
+#513 Aerobia tricomis
+  eyed yellow small threadlike winter day hedgerow bedstraw
+  eyed: yes, which cut holes 39 44 48 55
+  green: NO, it has yellow instead, but
+    hole  1 was cut by small
+    hole  5 was cut by threadlike
+    hole 11 was cut by bedstraw
+    hole 33 was cut by day
+
+#889 Hologaster graciligera
+  bordered green medium combed spring day meadow moss
+  eyed: NO, it has bordered instead, but
+    hole 39 was cut by bordered
+    hole 44 was cut by day
+    hole 48 was cut by spring
+    hole 55 was cut by medium
+  green: yes, which cut holes 1 5 11 33
+
+#2469 Stenostigma minicincta
+  checkered green medium combed spring night mountain poplar
+  eyed: NO, it has checkered instead, but
+    hole 39 was cut by night
+    hole 44 was cut by checkered
+    hole 48 was cut by spring
+    hole 55 was cut by medium
+  green: yes, which cut holes 1 5 11 33
+
+#3981 Heminota hirtisigna
+  checkered green medium feathery autumn night marsh willow
+  eyed: NO, it has checkered instead, but
+    hole 39 was cut by night
+    hole 44 was cut by checkered
+    hole 48 was cut by willow
+    hole 55 was cut by medium
+  green: yes, which cut holes 1 5 11 33
+
+#4510 Eurychroa seticornis
+  striped green medium clubbed spring day moor lichen
+  eyed: NO, it has striped instead, but
+    hole 39 was cut by lichen
+    hole 44 was cut by day
+    hole 48 was cut by spring
+    hole 55 was cut by medium
+  green: yes, which cut holes 1 5 11 33
+
+Page 1 of 1374. For more, use --page 2 or --all.
