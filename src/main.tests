@@ -25,6 +25,24 @@ test "the help shows a choice of traits, the steps and --not" with scenarios {
   })
 }
 
+test "the help points to find's own help" with scenarios {
+  expected = """
+    usage: moths COMMAND
+    Identifies moths by pushing needles through a million edge-notched cards.
+    Try: moths find spotted gray/brown dusk/night oak --steps
+    Or:  moths find eyed green --not oak
+    For --not, --page, --all, --steps and --time, see moths find --help.
+      find OBSERVATIONS...  list the cards that fall for observations like oak or gray/brown, and explain the wrong ones
+      card NUMBER           draw one card, and the notches of each of its traits
+      traits                list the traits, and the holes that each one notches
+      -h, --help
+    """
+
+  with_tool(() => {
+    expect run_command("--help") == CommandResult { stdout: "{expected}\n" }
+  })
+}
+
 test "a command's help lists its options" with scenarios {
   expected = """
     usage: moths find [options] OBSERVATIONS...
