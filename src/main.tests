@@ -43,6 +43,27 @@ test "the help points to find's own help" with scenarios {
   })
 }
 
+// Returns the first word of each indented line, which is a command or an option.
+fn entries(help: Str) -> List<Str> {
+  help.lines().filter(line => line.starts_with("  ")).filter_map(line => line.words().first())
+}
+
+// A refusal only says "see --help", whichever command's option was wrong.
+test "the help names every command's options, and says where they're explained" with scenarios {
+  with_tool(() => {
+    help = run_command("--help").stdout
+    commands = entries(help).filter(entry => not entry.starts_with("-"))
+    expect commands.has("find")
+    for command in commands {
+      own_help = run_command("{command} --help").stdout
+      for option in entries(own_help).filter(entry => entry.starts_with("--")) {
+        pointer = help.lines().first_where(line => line.contains("see moths {command} --help"))
+        expect pointer is some(line) and line.split_in(ascii_set(" ,")).has(option)
+      }
+    }
+  })
+}
+
 test "a command's help lists its options" with scenarios {
   expected = """
     usage: moths find [options] OBSERVATIONS...
