@@ -14,6 +14,7 @@ import ./traits { Trait }
 // Identifies moths by pushing needles through a million edge-notched cards.
 // Try: moths find spotted gray/brown dusk/night oak --steps
 // Or:  moths find eyed green --not oak
+// For --not, --page, --all, --steps and --time, see moths find --help.
 data Options { command: Command }
 
 type Command =
