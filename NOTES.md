@@ -1,11 +1,7 @@
 # Notes
 
 ## Open questions
-- Is it all right that `--not` reads the fallen cards, and doesn't needle them? The ticket describes
-  one more shake, but that also drops cards whose other traits happen to cut the same four holes. For
-  `find eyed green --not oak` it would lose 680 of the 6,867 true matches and hide 36 false drops,
-  none of them on oak, against rules 2 and 3. So a card is put aside just when its moth really has a
-  ruled-out trait. The ticket's examples come out the same either way.
+None.
 
 ## Rules that must always hold
 1. A species that has a trait of every observation always falls out, once.
@@ -19,6 +15,7 @@
 6. The same question always gets the same answer, so an exhibit's labels stay true.
 7. Each step's counts are exactly those of a search for just the observations so far.
 8. No moth that has a ruled-out trait is listed in either pile, and no other moth is put aside.
+   `--not` goes by a moth's real traits, and never by its notches.
 9. The cards put aside and the cards left add up to those that fell out.
 10. A word that I type after `--not` is never searched for as something that I saw.
 
@@ -43,9 +40,10 @@
 - `grey` isn't a trait, and `57,859` and `#57859` aren't card numbers.
 - Holes are numbered 1 to 64, and cards 1 to 1,000,000. Both piles are listed in card order.
 - The two piles are paged together. A page past the end of a pile isn't an error: the heading says
-  which page has its last card. `--page` and `--all` can't be used together.
+  which page has its last card.
 - `--steps` gives every observation a line, even once the pile is empty. Their numbers aren't padded.
 - Species are invented independently, so about one in fourteen shares all eight traits with another.
   Both are then true matches.
 - `--time` writes to standard error, so that standard output is the same on every run. With
-  `--steps`, it includes counting the steps, and with `--not`, putting cards aside.
+  `--steps`, it includes counting the steps, and with `--not`, putting cards aside. If its line can't
+  be written, the exit code stays the same, since the results are whole.

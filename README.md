@@ -33,8 +33,13 @@ That first search drops 77 true matches and 7 false drops, such as this one:
       night: yes, which cut holes 9 32 39 54
       birch: yes, which cut holes 18 22 45 57
 
-It exits with 0 even if nothing falls, 2 for a wrong command line, and 3 if it can't write its output.
-If its reader stops early, as `head` does, it ends quietly with 141.
+`find brown` and `find night` have no false drops, because each has a hole that no other trait cuts:
+38 for brown, and 9 for night. So they're poor searches for an exhibit's label.
+
+If `--page` is repeated, the last one counts. It can't be used with `--all`.
+
+`moths` exits with 0 even if nothing falls, 2 for a wrong command line, and 3 if it can't write its
+output. If its reader stops early, as `head` does, it ends quietly with 141.
 
 ### Gray or brown
 

@@ -36,5 +36,18 @@ for words in 'traits' 'card 1' 'find oak' 'find oak --all' '--help' 'help' 'find
   expect_text err 'the output is incomplete'
 done
 
+# The results are whole without the line from --time.
+expect_exit 0 find oak
+code=0
+"$PROGRAM" find oak --time > timed 2> /dev/full || code=$?
+[ "$code" = 0 ] || { echo "expected exit code 0 for a lost --time line, but got $code"; exit 1; }
+cmp out timed
+
+# Each of these has a hole that no other trait cuts.
+for trait in brown night; do
+  expect_exit 0 find $trait
+  expect_text out 'FALSE DROPS: 0'
+done
+
 expect_exit 0 --help
 expect_text out usage
