@@ -193,6 +193,14 @@ test "help and wrong options come before the refusal of an observation after --n
   })
 }
 
+test "after --, even --not is an observation" with scenarios {
+  refusal = "moths: --not isn't a trait (see moths traits)\n"
+  with_tool(() => {
+    expect run_command("find eyed -- --not oak --not birch")
+      == CommandResult { exit_code: 2, stderr: refusal }
+  })
+}
+
 test "--not needs a word that isn't empty, and an observation beside it" with scenarios {
   words = each("eyed --not", "eyed --not=", "eyed --not --all", "--not oak")
   with_tool(() => { expect run_command("find {words}").exit_code == 2 })
@@ -203,6 +211,8 @@ test "find refuses page 0, and a page together with --all" with scenarios {
   with_tool(() => {
     expect run_command("find oak --page 0").exit_code == 2
     expect run_command("find oak --page 2 --all") == CommandResult { exit_code: 2, stderr: refusal }
+    expect run_command("find eyed --not oak birch --page 2 --all")
+      == CommandResult { exit_code: 2, stderr: refusal }
   })
 }
 

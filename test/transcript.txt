@@ -909,3 +909,177 @@ FALSE DROPS: 852 (showing 1 to 5)
   green: yes, which cut holes 1 5 11 33
 
 Page 1 of 1374. For more, use --page 2 or --all.
+$ moths traits
+Each trait notches 4 of a card's 64 holes.
+
+wing pattern
+  plain       19 23 33 63
+  banded      7 18 49 53
+  spotted     7 34 54 57
+  striped     13 26 30 37
+  marbled     15 31 52 63
+  speckled    28 32 46 50
+  eyed        39 44 48 55
+  zigzag      7 32 35 43
+  veined      15 16 36 41
+  bordered    10 18 39 61
+  checkered   8 16 44 47
+  clouded     15 29 48 51
+
+color
+  white       55 61 63 64
+  cream       25 28 31 55
+  yellow      6 29 50 53
+  orange      25 35 56 63
+  red         10 40 41 43
+  pink        22 32 45 61
+  green       1 5 11 33
+  blue        7 10 30 43
+  gray        12 13 27 39
+  brown       2 8 38 45
+  black       34 43 58 63
+  silver      4 25 33 55
+
+size
+  tiny        6 17 43 54
+  small       1 6 29 30
+  medium      20 32 45 55
+  large       14 44 46 57
+  giant       4 12 27 62
+
+kind of antennae
+  threadlike  5 7 29 53
+  feathery    3 31 42 64
+  combed      20 24 31 56
+  clubbed     30 45 46 53
+
+season
+  spring      24 48 61 62
+  summer      20 25 35 59
+  autumn      20 29 37 56
+  winter      7 13 23 53
+
+flight time
+  dawn        16 20 46 52
+  day         33 44 58 64
+  dusk        2 25 46 48
+  night       9 32 39 54
+
+habitat
+  woodland    4 10 24 41
+  heath       3 16 20 31
+  meadow      21 26 29 49
+  marsh       29 32 54 60
+  dunes       5 31 49 51
+  moor        24 28 37 57
+  garden      14 22 42 60
+  orchard     4 12 21 35
+  hedgerow    2 43 57 58
+  mountain    7 24 28 51
+  riverbank   8 21 47 55
+  farmland    6 14 28 40
+
+food plant
+  oak         1 12 31 35
+  birch       18 22 45 57
+  willow      10 25 48 57
+  poplar      29 32 52 60
+  pine        12 19 30 59
+  beech       16 23 30 36
+  elm         41 49 59 64
+  hazel       4 33 35 50
+  hawthorn    8 10 22 57
+  apple       1 40 42 49
+  bramble     10 11 31 46
+  heather     11 26 36 45
+  nettle      29 35 49 64
+  dock        1 19 27 57
+  clover      8 12 18 49
+  thistle     7 17 21 63
+  ivy         28 49 50 62
+  privet      3 26 55 56
+  ragwort     12 20 41 51
+  bedstraw    11 12 43 50
+  grass       2 19 32 43
+  reed        11 36 41 58
+  lichen      8 24 39 58
+  moss        8 10 23 45
+$ moths card 1000000
+#1000000 Acrobia acuticauda
+
+hole        1       9       17      25      33      41      49      57
+banded      ......V..........V..............................V...V...........
+red         .........V.............................VV.V.....................
+large       .............V.............................V.V..........V.......
+clubbed     .............................V..............VV......V...........
+summer      ...................V....V.........V.......................V.....
+day         ................................V..........V.............V.....V
+marsh       ............................V..V.....................V.....V....
+beech       ...............V......V......V.....V............................
+the card    ooooooVooVoooVoVoVoVooVoVoooVVoVVoVVoooVVoVVVVooVoooVVooVVVVoooV
+
+V is a notch, which lets go of a needle. o is an uncut hole, which hangs on to it.
+$ moths find brown --page 20000
+hole        1       9       17      25      33      41      49      57
+brown       .|.....|.............................|......|...................
+needles     .|.....|.............................|......|...................
+
+4 needles went through 1,000,000 cards, and 83,867 fell out.
+
+TRUE MATCHES: 83,867 (the last is on page 16774)
+
+FALSE DROPS: 0
+$ moths find oak --not oak --page=2 --
+hole        1       9       17      25      33      41      49      57
+oak         |..........|..................|...|.............................
+needles     |..........|..................|...|.............................
+
+4 needles went through 1,000,000 cards, and 76,660 fell out.
+
+Not oak: 41,615 put aside, 35,045 left.
+
+TRUE MATCHES: 0
+
+FALSE DROPS: 35,045 (showing 6 to 10)
+
+#175 Brachydora semicauda
+  banded blue giant threadlike summer dawn heath apple
+  oak: NO, it has apple instead, but
+    hole  1 was cut by apple
+    hole 12 was cut by giant
+    hole 31 was cut by heath
+    hole 35 was cut by summer
+
+#240 Eurycera tenuipes
+  speckled green small feathery winter night orchard clover
+  oak: NO, it has clover instead, but
+    hole  1 was cut by green and small
+    hole 12 was cut by orchard and clover
+    hole 31 was cut by feathery
+    hole 35 was cut by orchard
+
+#298 Brachystigma setifera
+  bordered gray small combed summer day hedgerow ivy
+  oak: NO, it has ivy instead, but
+    hole  1 was cut by small
+    hole 12 was cut by gray
+    hole 31 was cut by combed
+    hole 35 was cut by summer
+
+#340 Astrogaster densipes
+  marbled green large clubbed autumn day orchard clover
+  oak: NO, it has clover instead, but
+    hole  1 was cut by green
+    hole 12 was cut by orchard and clover
+    hole 31 was cut by marbled
+    hole 35 was cut by orchard
+
+#359 Selenostigma setipuncta
+  bordered green giant combed summer night dunes ivy
+  oak: NO, it has ivy instead, but
+    hole  1 was cut by green
+    hole 12 was cut by giant
+    hole 31 was cut by combed and dunes
+    hole 35 was cut by summer
+
+Page 2 of 7009. For more, use --page 3 or --all.
