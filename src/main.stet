@@ -1,117 +1,12 @@
-// moths find TRAIT[/TRAIT...]... [--not TRAIT[/TRAIT...]] [--page N | --all] [--steps] [--time]
-// moths card NUMBER
-// moths traits
+// Carries out the command that was typed, and chooses the exit code.
 import cli
 import io
 import ./bundles
 import ./collection { Collection }
+import ./command_line { Find }
 import ./observations { Mistake, max_count }
-import ./paging { PageNumber, View }
 import ./report
 import ./species
-import ./traits { Trait }
-
-// Identifies moths by pushing needles through a million edge-notched cards.
-// Try: moths find spotted gray/brown dusk/night oak --steps
-// Or:  moths find eyed green --not oak
-// For --not, --page, --all, --steps and --time, see moths find --help.
-data Options { command: Command }
-
-type Command =
-  // list the cards that fall for observations like oak or gray/brown, and explain the wrong ones
-  | find(observations: Words, Find)
-  | card(number: CardNumber)  // draw one card, and the notches of each of its traits
-  | traits                    // list the traits, and the holes that each one notches
-
-data Find {
-  // put aside the moths that have this trait, or any of several like oak/birch
-  not_word: Text?,
-  page: PageNumber?,  // show page N of each pile, at five cards a page
-  all: Bool,          // show every card that fell
-  steps: Bool,        // show what each observation did to the pile
-  time: Bool,         // say how long the search took, on standard error
-} where page is none or not all, "--page and --all can't be used together"
-
-type Words = List<Text> where it.size > 0
-type CardNumber = Int where 1 <= it <= species.count
-
-Options is cli.Cli { command as "COMMAND" }
-Find is cli.Cli { not_word as "--not TRAIT", page as "--page N" }
-
-// Reads the command lines that visitors usually type, and leaves the rest to cli, along with every
-// mistake. Setting cli up takes about a twentieth of a search's time.
-fn usual_command(words: [Str]) -> Command? {
-  match words {
-    ["card", number] => :card(try CardNumber.of(try number.parse_digits(10)))
-    ["find", ..] => {
-      end = words.find_where(word => word.starts_with("-")) else words.size
-      if not words[1..end].all(word => Trait.from_name(word) is not none) { return none }
-      :find(try Words.of(words[1..end].map(word => "{word}")), try usual_options(words[end..]))
-    }
-    else => none
-  }
-}
-
-fn usual_options(words: [Str]) -> Find? {
-  match words {
-    [] => Find { not_word: none, page: none, all: false, steps: false, time: false }
-    ["--all"] => Find { not_word: none, page: none, all: true, steps: false, time: false }
-    ["--page", number] => Find {
-      not_word: none,
-      page: try PageNumber.of(try number.parse_digits(10)),
-      all: false,
-      steps: false,
-      time: false,
-    }
-    else => none
-  }
-}
-
-// Fails for a mistake, or if the command line asks for help.
-fn read_command() -> Command {
-  arguments = Env.args()
-  words = arguments.map(argument => argument[..])
-  command = usual_command(words) else cli.parse<Options>("moths", words).command
-  if repeats_not(words) {
-    fail cli.invalid("moths", "--not was given twice, but it can take traits joined by /")
-  }
-
-  if observation_after_not(words) is some(word) {
-    advice: LogLine = "Traits can be joined by /, and observations go before --not"
-    fail cli.invalid("moths", "--not takes one word, but {word} follows that word. {advice}")
-  }
-
-  command
-}
-
-// cli keeps the last value of a repeated option, so the first --not would be dropped unnoticed.
-fn repeats_not(words: [Str]) -> Bool {
-  options_end = words.find_where(word => word == "--") else words.size
-  words[..options_end].count(word => is_not_option(word)) > 1
-}
-
-fn is_not_option(word: Str) -> Bool { word == "--not" or word.starts_with("--not=") }
-
-// cli gathers observations from anywhere, so it takes the birch of `--not oak birch` for one.
-// These words have been accepted, so each is an option, an option's value or an operand.
-fn observation_after_not(words: [Str]) -> Str? {
-  var has_seen_not = false, is_value = false
-  for at, word in words {
-    if word == "--" {
-      return if has_seen_not { words.get(at + 1) } else { none }
-    }
-
-    if has_seen_not and not is_value and not word.starts_with("--") { return word }
-    if is_not_option(word) { has_seen_not = true }
-    is_value = word == "--not" or word == "--page"
-  }
-
-  none
-}
-
-fn Find.view(self) -> View {
-  if @all { :everything } else { :page(@page else 1) }
-}
 
 // A proof knows a constant this large only by its type, so this one says whose cards it has.
 type Exhibit { collection: Collection }
@@ -179,17 +74,17 @@ fn find(words: [Text], options: Find) {
 fn run() {
   // The command that was read is the one that's carried out.
   claim before find(words, options) {
-    any read_command returned command { command == :find(words, options) }
+    any command_line.read returned command { command == :find(words, options) }
   }
 
   claim before report.card(index, moth) {
     moth == species.invent(index)
-      and any read_command returned command { command == :card(index + 1) }
+      and any command_line.read returned command { command == :card(index + 1) }
   }
 
-  claim every read_command returned command { (command is :find(_, _)) == (find called) }
+  claim every command_line.read returned command { (command is :find(_, _)) == (find called) }
 
-  command = read_command() catch e {
+  command = command_line.read() catch e {
     if e.reason is not :help { fail e }
     io.with_stdout(print => for line in e.help { print("{line.unquoted()}\n") })
     return
