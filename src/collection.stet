@@ -5,6 +5,7 @@ import ./blocks { Block, block_cards, is_set, word_bits }
 import ./deck { Deck }
 import ./notches
 import ./observations { Observation, has_any, is_match }
+import ./plain
 import ./species { Moth }
 import ./traits { Trait }
 
@@ -88,8 +89,9 @@ spec fn Search.finds(self, kind: Kind, card: Int) -> Bool {
   is_ruled_out = has_any(moth, @ruled_out)
   match kind {
     :matches => is_match(moth, @observed) and not is_ruled_out
-    :false_drops => not is_match(moth, @observed) and falls(moth, @observed) and not is_ruled_out
-    :put_aside => falls(moth, @observed) and is_ruled_out
+    :false_drops =>
+      not is_match(moth, @observed) and plain.falls(moth, @observed) and not is_ruled_out
+    :put_aside => plain.falls(moth, @observed) and is_ruled_out
   }
 }
 
@@ -160,7 +162,7 @@ inline fn Search.sort_block(self, number: Size) -> Fallen {
     matches = @collection.matching(matches, number, observation)
   }
 
-  proof matches_fall(@collection.moths, @observed)
+  proof plain.matches_fall(@collection.moths, @observed)
   Fallen { matches, false_drops: blocks.difference(left, matches), put_aside }
 }
 
@@ -185,11 +187,16 @@ spec fn Collection.keeps(
 // Needles some cards of block `number` for one trait at a time, and gathers whatever falls.
 inline fn Collection.falling(self, cards: Block, number: Size, offered: [Trait]) -> Block {
   proved require number < blocks.block_count(@deck.size)
-  claim @keeps(cards, result, number, moth => is_notched_for_any(moth, offered))
+  claim @keeps(cards, result, number, moth => plain.is_notched_for_any(moth, offered))
 
   var gathered = blocks.no_bits()
   for done, trait in offered {
-    invariant @keeps(cards, gathered, number, moth => is_notched_for_any(moth, offered[..done]))
+    invariant @keeps(
+      cards,
+      gathered,
+      number,
+      moth => plain.is_notched_for_any(moth, offered[..done]),
+    )
 
     blocks.gather(edit gathered, @deck.shake(cards, number, notches.of_trait(trait)))
   }
@@ -231,12 +238,11 @@ pub data Piles { matches: Pile, false_drops: Pile, put_aside: Pile }
 
 // Whether these are the piles that a plain check of the moths would make.
 pub spec fn Piles.answer(self, moths: [Moth], observed: [Observation], ruled_out: [Trait]) -> Bool {
-  @matches.all() == plain_left(moths, plain_matches(moths, observed), ruled_out)
-    and @false_drops.all() == plain_left(moths, plain_false_drops(moths, observed), ruled_out)
-    and @put_aside.all() == plain_put_aside(moths, observed, ruled_out)
+  @matches.all() == plain.left(moths, plain.matches(moths, observed), ruled_out)
+    and @false_drops.all() == plain.left(moths, plain.false_drops(moths, observed), ruled_out)
+    and @put_aside.all() == plain.put_aside(moths, observed, ruled_out)
     // The cards put aside and the cards left add up to those that fell out.
-    and @put_aside.size + @matches.size + @false_drops.size
-      == plain_matches(moths, observed).size + plain_false_drops(moths, observed).size
+    and @put_aside.size + @matches.size + @false_drops.size == plain.fallen_count(moths, observed)
 }
 
 fn Pile.new(search: Search, kind: Kind, take block_sizes: List<u16>) -> Pile {
@@ -261,7 +267,9 @@ pub simd fn Collection.identify(self, observed: [Observation], ruled_out: [Trait
 
   claim every index, moth in @moths {
     result.false_drops.has(index)
-      == (not is_match(moth, observed) and falls(moth, observed) and not has_any(moth, ruled_out))
+      == (not is_match(moth, observed)
+        and plain.falls(moth, observed)
+        and not has_any(moth, ruled_out))
   }
 
   // No moth that has a ruled-out trait is left, and no other moth is put aside.
@@ -363,8 +371,8 @@ pub data Step { matches: Size, false_drops: Size }
 // Whether each step has the counts of a plain check for just the observations so far.
 pub spec fn are_steps(steps: [Step], moths: [Moth], observed: [Observation]) -> Bool {
   steps.size == observed.size and every last, step in steps {
-    step.matches == plain_matches(moths, observed[..last + 1]).size
-      and step.false_drops == plain_false_drops(moths, observed[..last + 1]).size
+    step.matches == plain.matches(moths, observed[..last + 1]).size
+      and step.false_drops == plain.false_drops(moths, observed[..last + 1]).size
   }
 }
 
@@ -380,8 +388,8 @@ pub simd fn Collection.steps(self, observed: [Observation]) -> List<Step> {
   for number in 0..blocks.block_count(@deck.size) { search.count_block(edit steps, number) }
 
   prove every last, step in steps {
-    step.matches == plain_matches(@moths, observed[..last + 1]).size
-      and step.false_drops == plain_false_drops(@moths, observed[..last + 1]).size
+    step.matches == plain.matches(@moths, observed[..last + 1]).size
+      and step.false_drops == plain.false_drops(@moths, observed[..last + 1]).size
   } by {
     all_are_counted(search.first(last + 1), step)
   }
@@ -441,48 +449,4 @@ inline fn Search.count_block(self, edit steps: [Step], number: Size) {
       false_drops: steps[done].false_drops + blocks.count(false_drops),
     }
   }
-}
-
-// What a plain check of every species finds.
-pub spec fn plain_matches(moths: [Moth], observed: [Observation]) -> [Int] {
-  range_list(0, moths.size).filter(card => is_match(moths[card], observed))
-}
-
-pub spec fn plain_false_drops(moths: [Moth], observed: [Observation]) -> [Int] {
-  range_list(0, moths.size).filter(card => {
-    not is_match(moths[card], observed) and falls(moths[card], observed)
-  })
-}
-
-// Those of the cards whose moths have no ruled-out trait.
-pub spec fn plain_left(moths: [Moth], cards: [Int], ruled_out: [Trait]) -> [Int] {
-  cards.filter(card => 0 <= card < moths.size and not has_any(moths[card], ruled_out))
-}
-
-pub spec fn plain_put_aside(moths: [Moth], observed: [Observation], ruled_out: [Trait]) -> [Int] {
-  range_list(0, moths.size).filter(card => {
-    falls(moths[card], observed) and has_any(moths[card], ruled_out)
-  })
-}
-
-// Whether, for every observation, the moth's card is notched at all four holes of some trait.
-pub spec fn falls(moth: Moth, observed: [Observation]) -> Bool {
-  every observation in observed { is_notched_for_any(moth, observation) }
-}
-
-pub spec fn is_notched_for_any(moth: Moth, offered: [Trait]) -> Bool {
-  any trait in offered { is_notched_for(moth, trait) }
-}
-
-pub spec fn is_notched_for(moth: Moth, trait: Trait) -> Bool {
-  every hole in 0..notches.hole_count {
-    if has_bit(notches.of_trait(trait), hole) { notches.cuts(moth.traits, hole) }
-  }
-}
-
-// No card is in both piles, and before any observation they're all still in.
-pub proof fn piles_fit_the_deck(moths: [Moth], observed: [Observation]) {
-  fallen_count = plain_matches(moths, observed).size + plain_false_drops(moths, observed).size
-  claim fallen_count <= moths.size
-  claim if observed.size == 0 { fallen_count == moths.size }
 }

@@ -91,8 +91,11 @@ test "any stretch of a pile is that stretch of the plain one" (moth: u8, choice:
   seen = several_blocks[moth].traits.filter(trait => (choice >> Int(trait.feature)) & 1 == 1)
   observed = one_by_one(seen)
   piles = several_blocks_collection.identify(observed)
-  plain = plain_identify(several_blocks, observed)
-  for (pile, cards) in [(piles.matches, plain.matches), (piles.false_drops, plain.false_drops)] {
+  expected = plain_identify(several_blocks, observed)
+  for (pile, cards) in [
+    (piles.matches, expected.matches),
+    (piles.false_drops, expected.false_drops),
+  ] {
     expect pile.size == cards.size
     (start, end) = (cards.size * min(a, b) / 255, cards.size * max(a, b) / 255)
     expect pile.cards(start, end) == cards[start..end]
@@ -103,8 +106,11 @@ test "a page may start at any card, even where blocks meet or have none" {
   seen: List<Trait> = each([:oak, :night], [:oak, :night, :eyed, :green])
   observed = one_by_one(seen)
   piles = several_blocks_collection.identify(observed)
-  plain = plain_identify(several_blocks, observed)
-  for (pile, cards) in [(piles.matches, plain.matches), (piles.false_drops, plain.false_drops)] {
+  expected = plain_identify(several_blocks, observed)
+  for (pile, cards) in [
+    (piles.matches, expected.matches),
+    (piles.false_drops, expected.false_drops),
+  ] {
     for start in 0..=cards.size {
       end = min(start + 5, cards.size)
       expect pile.cards(start, end) == cards[start..end]

@@ -3,9 +3,10 @@
 part proofs/explanation
 
 import ./bundles { Bundles, moth_of }
-import ./collection { Collection, is_notched_for }
+import ./collection { Collection }
 import ./notches { Hole, notches_per_trait }
 import ./observations { Observation }
+import ./plain
 import ./species { Moth }
 import ./traits { Trait }
 
@@ -71,7 +72,7 @@ pub proof fn false_drops_are_explained(
   }
 
   moth = collection.moths[index]
-  if observation.first_where(trait => is_notched_for(moth, trait)) is some(trait) {
+  if observation.first_where(trait => plain.is_notched_for(moth, trait)) is some(trait) {
     every_needle_has_a_cutter(moth, trait)
   }
 }

@@ -1,14 +1,12 @@
 // All the text that a user sees. Holes and cards are numbered from 1 here, and from 0 inside.
 import ./bundles { Bundles, moth_of }
-import ./collection {
-  Collection, Pile, Piles, Step, are_steps, piles_fit_the_deck, plain_false_drops, plain_left,
-  plain_matches, plain_put_aside,
-}
+import ./collection { Collection, Pile, Piles, Step, are_steps }
 import ./listing { hole_number, hole_numbers }
 import ./names
 import ./notches { Holes }
 import ./observations { Observation }
 import ./paging { View }
+import ./plain
 import ./species { Moth }
 import ./spool { Spool }
 import ./traits { Feature, Trait }
@@ -58,12 +56,11 @@ pub spec fn plain_search(
 ) -> [u8] {
   require moths.size <= species.count
 
-  fallen_count = plain_matches(moths, observed).size + plain_false_drops(moths, observed).size
-  matches = plain_left(moths, plain_matches(moths, observed), ruled_out)
-  false_drops = plain_left(moths, plain_false_drops(moths, observed), ruled_out)
-  put_aside = plain_put_aside(moths, observed, ruled_out)
+  matches = plain.left(moths, plain.matches(moths, observed), ruled_out)
+  false_drops = plain.left(moths, plain.false_drops(moths, observed), ruled_out)
+  put_aside = plain.put_aside(moths, observed, ruled_out)
   left_count = matches.size + false_drops.size
-  summary(moths.size, observed, fallen_count).bytes
+  summary(moths.size, observed, plain.fallen_count(moths, observed)).bytes
     + (if shows_steps { plain_steps(moths, observed) } else { [] })
     + (if ruled_out.size > 0 { ruled_out_text(ruled_out, put_aside.size, left_count) } else { [] })
     + plain_pile("TRUE MATCHES", moths, matches, [], view)
@@ -80,10 +77,9 @@ spec fn plain_steps(moths: [Moth], observed: [Observation]) -> [u8] {
 // drops that has this one too.
 spec fn plain_step(moths: [Moth], observed: [Observation], done: Int) -> [u8] {
   observation = observed.get(done) else return []
-  went_in =
-    plain_matches(moths, observed[..done]).size + plain_false_drops(moths, observed[..done]).size
-  matches = plain_matches(moths, observed[..done + 1]).size
-  false_drops = plain_false_drops(moths, observed[..done + 1]).size
+  went_in = plain.fallen_count(moths, observed[..done])
+  matches = plain.matches(moths, observed[..done + 1]).size
+  false_drops = plain.false_drops(moths, observed[..done + 1]).size
   step_text(done + 1, observation, went_in, matches, false_drops)
 }
 
@@ -309,16 +305,14 @@ fn step_lines(collection: Collection, observed: [Observation], steps: [Step]) ->
 
   var text = "\nSTEPS\n", went_in = collection.deck.size
   spec moths = collection.moths
-  proof piles_fit_the_deck(moths, observed[..0])
+  proof plain.piles_fit_the_deck(moths, observed[..0])
   for done, step in steps {
-    invariant went_in
-      == plain_matches(moths, observed[..done]).size
-        + plain_false_drops(moths, observed[..done]).size
+    invariant went_in == plain.fallen_count(moths, observed[..done])
     invariant text.bytes
       == "\nSTEPS\n".bytes
         + range_list(0, done).flat_map(earlier => plain_step(moths, observed, earlier))
 
-    proof piles_fit_the_deck(moths, observed[..done + 1])
+    proof plain.piles_fit_the_deck(moths, observed[..done + 1])
     text.add(step_line(done + 1, observed[done], went_in, step))
     went_in = step.matches + step.false_drops
   }

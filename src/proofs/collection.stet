@@ -63,7 +63,7 @@ spec fn Search.are_fallen(self, block: Block, number: Size) -> Bool {
   every position in 0..block_cards {
     card = number * block_cards + position
     is_set(block, position)
-      == (card < @collection.moths.size and falls(@collection.moths[card], @observed))
+      == (card < @collection.moths.size and plain.falls(@collection.moths[card], @observed))
   }
 }
 
@@ -73,20 +73,13 @@ spec fn Search.are_found(self, kind: Kind, block: Block, number: Size) -> Bool {
   }
 }
 
-// This is why no true match is missed: a moth's own trait cut its card at all four needles.
-proof fn matches_fall(moths: [Moth], observed: [Observation]) {
-  claim every moth in moths {
-    if is_match(moth, observed) { falls(moth, observed) }
-  }
-}
-
 proof fn fallen_after(search: Search, done: Int, number: Size, before: Block, after: Block) {
   require 0 <= done < search.observed.size, search.first(done).are_fallen(before, number)
   require search.collection.keeps(
     before,
     after,
     number,
-    moth => is_notched_for_any(moth, search.observed[done]),
+    moth => plain.is_notched_for_any(moth, search.observed[done]),
   )
   claim search.first(done + 1).are_fallen(after, number)
 }
@@ -127,7 +120,7 @@ proof fn nothing_falls_later(search: Search, done: Int, later: Int, number: Size
   require every position in 0..block_cards { not is_set(fallen, position) }
   claim search.first(later).finds_none(number)
 
-  matches_fall(search.collection.moths, search.observed[..later])
+  plain.matches_fall(search.collection.moths, search.observed[..later])
 }
 
 proof fn empty_block_is_counted(search: Search, step: Step, number: Size) {
@@ -159,8 +152,8 @@ proof fn block_is_counted(search: Search, step: Step, number: Size, right: Block
 proof fn all_are_counted(search: Search, step: Step) {
   require search.is_counted(step, blocks.block_count(search.collection.deck.size))
   require search.ruled_out.size == 0
-  claim step.matches == plain_matches(search.collection.moths, search.observed).size
-  claim step.false_drops == plain_false_drops(search.collection.moths, search.observed).size
+  claim step.matches == plain.matches(search.collection.moths, search.observed).size
+  claim step.false_drops == plain.false_drops(search.collection.moths, search.observed).size
 
   blocks_cover_the_deck(search, :matches)
   blocks_cover_the_deck(search, :false_drops)
@@ -172,15 +165,15 @@ proof fn found_is_left(search: Search, end: Int) {
 
   require 0 <= end <= moths.size
 
-  claim search.found(:matches, 0, end) == plain_left(
+  claim search.found(:matches, 0, end) == plain.left(
     moths,
     range_list(0, end).filter(card => is_match(moths[card], search.observed)),
     search.ruled_out,
   )
-  claim search.found(:false_drops, 0, end) == plain_left(
+  claim search.found(:false_drops, 0, end) == plain.left(
     moths,
     range_list(0, end).filter(card => {
-      not is_match(moths[card], search.observed) and falls(moths[card], search.observed)
+      not is_match(moths[card], search.observed) and plain.falls(moths[card], search.observed)
     }),
     search.ruled_out,
   )
@@ -200,9 +193,9 @@ proof fn piles_add_up(search: Search, end: Int) {
     == range_list(0, end).filter(card => is_match(moths[card], search.observed)).size
       + range_list(0, end)
         .filter(card => {
-          not is_match(moths[card], search.observed) and falls(moths[card], search.observed)
+          not is_match(moths[card], search.observed) and plain.falls(moths[card], search.observed)
         }).size
 
-  matches_fall(moths, search.observed)
+  plain.matches_fall(moths, search.observed)
   if end > 0 { piles_add_up(search, end - 1) }
 }

@@ -90,7 +90,7 @@ proof fn culprits_are_the_cutters(culprits: Culprits, hole: Hole, moth: Moth) {
 }
 
 proof fn every_needle_has_a_cutter(moth: Moth, trait: Trait) {
-  require is_notched_for(moth, trait)
+  require plain.is_notched_for(moth, trait)
   claim every cut in explain(moth, trait) { cut.traits.size > 0 }
 
   prove every hole in notches.holes_of(trait) { notches.cuts(moth.traits, hole) }
