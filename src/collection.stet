@@ -1,12 +1,13 @@
 // The species and their cards, and the search that tells true matches from false drops.
 part proofs/collection
 
-import ./blocks { Block, block_cards, is_set, word_bits }
+import ./blocks { Block, block_cards, is_set }
 import ./deck { Deck }
 import ./notches
 import ./observations { Observation, has_any, is_match }
 import ./plain
 import ./species { Moth }
+import ./trait_arrays
 import ./traits { Trait }
 
 // A moth's card is at the same index in the deck. What's written on the cards is kept as a bit
@@ -22,18 +23,10 @@ pub type Collection {
       @deck.is_notched(index, hole) == notches.cuts(moth.traits, hole)
     }
   }
-  claim records(@by_trait, @moths)
+  claim trait_arrays.records(@by_trait, @moths)
   claim every words in @by_trait {
     words.size == blocks.block_count(@deck.size) * blocks.block_words
   }
-
-spec fn records(by_trait: [List<u64>], moths: [Moth]) -> Bool {
-  by_trait.size == Trait.all.size and every index, moth in moths {
-    every trait: Trait {
-      is_set(by_trait[Int(trait)], index) == moth.traits.has(trait)
-    }
-  }
-}
 
 pub fn Collection.new(moths: [Moth]) -> Collection {
   claim result.moths == moths
@@ -41,40 +34,8 @@ pub fn Collection.new(moths: [Moth]) -> Collection {
   Collection {
     moths: proof_only(moths),
     deck: Deck.punch(moths.size, index => moths[index].notches()),
-    by_trait: trait_arrays(moths),
+    by_trait: trait_arrays.build(moths),
   }
-}
-
-fn trait_arrays(moths: [Moth]) -> List<List<u64>> {
-  claim records(result, moths)
-  claim every words in result {
-    words.size == blocks.block_count(moths.size) * blocks.block_words
-  }
-
-  var by_trait = List.filled_by(Trait.all.size, _ => blocks.empty_array(moths.size))
-  for index, moth in moths {
-    invariant every trait: Trait {
-      every card in 0..moths.size {
-        is_set(by_trait[Int(trait)], card) == (card < index and moths[card].traits.has(trait))
-      }
-    }
-
-    record(edit by_trait, index, moth.traits)
-  }
-
-  by_trait
-}
-
-fn record(edit by_trait: [List<u64>], index: Size, own: [Trait]) {
-  require by_trait.size == Trait.all.size
-  claim every trait: Trait {
-    every card: Int {
-      is_set(by_trait[Int(trait)], card)
-        == (is_set((old by_trait)[Int(trait)], card) or (card == index and own.has(trait)))
-    }
-  }
-
-  for trait in own { blocks.set(edit by_trait[Int(trait)], index) }
 }
 
 type Search { collection: read Collection, observed: [Observation], ruled_out: [Trait] }
