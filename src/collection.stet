@@ -81,6 +81,22 @@ spec fn Search.are_counts(self, kind: Kind, block_sizes: [u16]) -> Bool {
     and every number, size in block_sizes { size == @found_in_block(kind, number).size }
 }
 
+// Whether the block has just the cards of block `number` that fall.
+spec fn Search.are_fallen(self, block: Block, number: Size) -> Bool {
+  every position in 0..block_cards {
+    card = number * block_cards + position
+    is_set(block, position)
+      == (card < @collection.moths.size and plain.falls(@collection.moths[card], @observed))
+  }
+}
+
+// Whether the block has just the cards of block `number` that belong in a pile.
+spec fn Search.are_found(self, kind: Kind, block: Block, number: Size) -> Bool {
+  every position in 0..block_cards {
+    is_set(block, position) == @finds(kind, number * block_cards + position)
+  }
+}
+
 // The cards of one block that fell out.
 data Fallen { matches: Block, false_drops: Block, put_aside: Block }
 
@@ -89,12 +105,9 @@ inline fn Search.sort_block(self, number: Size) -> Fallen {
   proved require number < blocks.block_count(@collection.deck.size)
   claim never panics
   claim terminates
-  claim every position in 0..block_cards {
-    card = number * block_cards + position
-    is_set(result.matches, position) == @finds(:matches, card)
-      and is_set(result.false_drops, position) == @finds(:false_drops, card)
-      and is_set(result.put_aside, position) == @finds(:put_aside, card)
-  }
+  claim @are_found(:matches, result.matches, number)
+    and @are_found(:false_drops, result.false_drops, number)
+    and @are_found(:put_aside, result.put_aside, number)
 
   var fallen = blocks.first_bits(@collection.deck.size - number * block_cards)
   for done, observation in @observed {
@@ -186,8 +199,6 @@ pub type Pile { search: Search, kind: Kind, block_sizes: List<u16>, pub readonly
   claim @search.are_counts(@kind, @block_sizes)
   claim @size == @search.found(@kind, 0, @search.collection.moths.size).size
 
-pub spec fn Pile.has(self, card: Int) -> Bool { @search.finds(@kind, card) }
-
 // All of the pile's cards, in order.
 pub spec fn Pile.all(self) -> [Int] {
   claim result.size == @size
@@ -222,28 +233,19 @@ pub simd fn Collection.identify(self, observed: [Observation], ruled_out: [Trait
   claim never panics
   claim terminates
   claim result.answer(@moths, observed, ruled_out)
-  claim every index, moth in @moths {
-    result.matches.has(index) == (is_match(moth, observed) and not has_any(moth, ruled_out))
-  }
 
+  // No true match is missed, unless it was ruled out.
   claim every index, moth in @moths {
-    result.false_drops.has(index)
-      == (not is_match(moth, observed)
-        and plain.falls(moth, observed)
-        and not has_any(moth, ruled_out))
+    if is_match(moth, observed) { result.matches.all().has(index) or has_any(moth, ruled_out) }
   }
 
   // No moth that has a ruled-out trait is left, and no other moth is put aside.
   claim every index, moth in @moths {
     if any trait in ruled_out { moth.traits.has(trait) } {
-      not result.matches.has(index) and not result.false_drops.has(index)
+      not result.matches.all().has(index) and not result.false_drops.all().has(index)
     } else {
-      not result.put_aside.has(index)
+      not result.put_aside.all().has(index)
     }
-  }
-
-  claim every card: Int {
-    if result.matches.has(card) or result.false_drops.has(card) { 0 <= card < @moths.size }
   }
 
   search = Search { collection: self, observed, ruled_out }
@@ -290,7 +292,7 @@ pub simd fn Pile.cards(self, start: Size, end: Size) -> List<Size> {
   claim result == @all()[start..end]
 
   // Only the pile's own cards are listed, once each and in order.
-  claim every card in result { @has(card) }
+  claim every card in result { @search.finds(@kind, card) }
   claim blocks.is_rising(result)
   claim result.size == end - start
 

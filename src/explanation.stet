@@ -65,7 +65,7 @@ pub proof fn false_drops_are_explained(
   index: Size,
   observation: Observation,
 ) {
-  require collection.identify(observed).false_drops.has(index), observed.has(observation)
+  require collection.identify(observed).false_drops.all().has(index), observed.has(observation)
   claim any trait in observation {
     uncut_holes(collection.moths[index], trait).size == 0
       and every cut in explain(collection.moths[index], trait) { cut.traits.size > 0 }

@@ -3,10 +3,7 @@ part of collection
 
 // A block that has just a pile's cards lists them, and has as many bits as there are of them.
 proof fn block_is_found(search: Search, kind: Kind, number: Size, block: Block) {
-  require every position in 0..block_cards {
-    is_set(block, position) == search.finds(kind, number * block_cards + position)
-  }
-
+  require search.are_found(kind, block, number)
   claim blocks.cards_of(block, number * block_cards, block_cards)
     == search.found_in_block(kind, number)
   claim range_list(0, block_cards).count(position => is_set(block, position))
@@ -56,21 +53,6 @@ proof fn counts_add_up(search: Search, kind: Kind, block_sizes: [u16], end: Int)
 proof fn found_is_rising(search: Search, kind: Kind, end: Int) {
   claim blocks.is_rising(search.found(kind, 0, end))
   claim every card in search.found(kind, 0, end) { 0 <= card < end and search.finds(kind, card) }
-}
-
-// Whether the block has just the cards of block `number` that fall.
-spec fn Search.are_fallen(self, block: Block, number: Size) -> Bool {
-  every position in 0..block_cards {
-    card = number * block_cards + position
-    is_set(block, position)
-      == (card < @collection.moths.size and plain.falls(@collection.moths[card], @observed))
-  }
-}
-
-spec fn Search.are_found(self, kind: Kind, block: Block, number: Size) -> Bool {
-  every position in 0..block_cards {
-    is_set(block, position) == @finds(kind, number * block_cards + position)
-  }
 }
 
 proof fn fallen_after(search: Search, done: Int, number: Size, before: Block, after: Block) {
