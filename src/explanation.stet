@@ -6,6 +6,7 @@ import ./bundles { Bundles, moth_of }
 import ./collection { Collection }
 import ./notches { Hole, notches_per_trait }
 import ./observations { Observation }
+import ./piles
 import ./plain
 import ./species { Moth }
 import ./traits { Trait }
@@ -65,7 +66,8 @@ pub proof fn false_drops_are_explained(
   index: Size,
   observation: Observation,
 ) {
-  require collection.identify(observed).false_drops.all().has(index), observed.has(observation)
+  require piles.identify(collection, observed).false_drops.all().has(index),
+    observed.has(observation)
   claim any trait in observation {
     uncut_holes(collection.moths[index], trait).size == 0
       and every cut in explain(collection.moths[index], trait) { cut.traits.size > 0 }

@@ -15,7 +15,7 @@ test "a false drop's own traits account for every needle" {
   collection = Collection(species.invent_first(500))
   for wanted in Trait.all {
     asked: List<Observation> = [[wanted]]
-    false_drops = collection.identify(asked).false_drops
+    false_drops = piles.identify(collection, asked).false_drops
     for index in false_drops.cards(0, false_drops.size) {
       moth = species.invent(index)
       cuts = explain(moth, wanted)

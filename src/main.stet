@@ -5,8 +5,10 @@ import ./bundles
 import ./collection { Collection }
 import ./command_line { Find }
 import ./observations { Mistake, max_count }
+import ./piles
 import ./report
 import ./species
+import ./steps
 
 // A proof knows a constant this large only by its type, so this one says whose cards it has.
 type Exhibit { collection: Collection }
@@ -53,8 +55,8 @@ fn find(words: [Text], options: Find) {
   ruled_out = if options.not_word is some(word) { observations.parse_word(word) } else { [] }
 
   started = if options.time { Clock.monotonic() } else { none }
-  piles = exhibit.collection.identify(observed, ruled_out)
-  steps = if options.steps { exhibit.collection.steps(observed) } else { none }
+  found = piles.identify(exhibit.collection, observed, ruled_out)
+  counts = if options.steps { steps.count(exhibit.collection, observed) } else { none }
   if started is some(start) { Log.line("the search took {Clock.monotonic() - start}") }
 
   io.with_stdout(print => {
@@ -63,8 +65,8 @@ fn find(words: [Text], options: Find) {
       index => bundles.invent(index),
       observed,
       ruled_out,
-      piles,
-      steps,
+      found,
+      counts,
       options.view(),
       print,
     )

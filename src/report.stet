@@ -1,14 +1,16 @@
 // All the text that a user sees. Holes and cards are numbered from 1 here, and from 0 inside.
 import ./bundles { Bundles, moth_of }
-import ./collection { Collection, Pile, Piles, Step, are_steps }
+import ./collection { Collection }
 import ./listing { hole_number, hole_numbers }
 import ./names
 import ./notches { Holes }
 import ./observations { Observation }
 import ./paging { View }
+import ./piles { Pile, Piles }
 import ./plain
 import ./species { Moth }
 import ./spool { Spool }
+import ./steps { Step, are_steps }
 import ./traits { Feature, Trait }
 
 const label_width = 12

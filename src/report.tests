@@ -18,14 +18,14 @@ fn searched(
 ) -> Text {
   var output = List<u8>()
   collection = Collection(moths)
-  piles = collection.identify(observed, ruled_out)
+  found = piles.identify(collection, observed, ruled_out)
   _ = search(
     collection,
     index => bundled(moths[index]),
     observed,
     ruled_out,
-    piles,
-    if shows_steps { collection.steps(observed) } else { none },
+    found,
+    if shows_steps { steps.count(collection, observed) } else { none },
     view,
     bytes => output.extend(bytes),
   )

@@ -1,38 +1,17 @@
+import ./model {
+  Listed, guesses, notch_count, one_by_one, plain_identify, several_blocks,
+  several_blocks_collection,
+}
 import ./traits { Feature }
 
-data Listed { matches: List<Size>, false_drops: List<Size>, put_aside: List<Size> = [] }
-
 fn Collection.list(self, observed: [Observation], ruled_out: [Trait] = []) -> Listed {
-  piles = @identify(observed, ruled_out)
+  piles = identify(self, observed, ruled_out)
   Listed {
     matches: piles.matches.cards(0, piles.matches.size),
     false_drops: piles.false_drops.cards(0, piles.false_drops.size),
     put_aside: piles.put_aside.cards(0, piles.put_aside.size),
   }
 }
-
-// The plain version. It checks every species, with no deck and no superimposed notches.
-fn plain_identify(moths: [Moth], observed: [Observation]) -> Listed {
-  var piles = Listed { matches: [], false_drops: [] }
-  for index, moth in moths {
-    if observed.all(offered => offered.any(trait => moth.traits.has(trait))) {
-      piles.matches.push(index)
-    } else if observed.all(offered => offered.any(trait => notch_count(moth, trait) == 4)) {
-      piles.false_drops.push(index)
-    }
-  }
-
-  piles
-}
-
-// How many of a trait's holes the moth's card is notched at.
-fn notch_count(moth: Moth, trait: Trait) -> Int {
-  notches.holes_of(trait).count(hole => {
-    moth.traits.any(own => notches.has(notches.of_trait(own), hole))
-  })
-}
-
-fn one_by_one(seen: [Trait]) -> List<Observation> { seen.map(trait => List.filled(1, trait)) }
 
 test "it agrees with a plain check of any moths" (moths: List<Moth>, observed: List<Observation>) {
   expect Collection(moths).list(observed) == plain_identify(moths, observed)
@@ -83,14 +62,10 @@ test "observations that overlap match only the trait that they share" {
     == collection.list([[:brown]]).matches
 }
 
-// These fill three blocks, and part of a fourth.
-const several_blocks = species.invent_first(3 * block_cards + 100)
-const several_blocks_collection = Collection(several_blocks)
-
 test "any stretch of a pile is that stretch of the plain one" (moth: u8, choice: u8, a: u8, b: u8) {
   seen = several_blocks[moth].traits.filter(trait => (choice >> Int(trait.feature)) & 1 == 1)
   observed = one_by_one(seen)
-  piles = several_blocks_collection.identify(observed)
+  piles = identify(several_blocks_collection, observed)
   expected = plain_identify(several_blocks, observed)
   for (pile, cards) in [
     (piles.matches, expected.matches),
@@ -105,7 +80,7 @@ test "any stretch of a pile is that stretch of the plain one" (moth: u8, choice:
 test "a page may start at any card, even where blocks meet or have none" {
   seen: List<Trait> = each([:oak, :night], [:oak, :night, :eyed, :green])
   observed = one_by_one(seen)
-  piles = several_blocks_collection.identify(observed)
+  piles = identify(several_blocks_collection, observed)
   expected = plain_identify(several_blocks, observed)
   for (pile, cards) in [
     (piles.matches, expected.matches),
@@ -117,13 +92,6 @@ test "a page may start at any card, even where blocks meet or have none" {
       expect pile.cards(start, start).is_empty()
     }
   }
-}
-
-// Each observation offers one of the moth's own traits, so that something falls, and some others.
-fn guesses(moth: Moth, doubts: [(Feature, u32)]) -> List<Observation> {
-  doubts.map(((feature, others)) => {
-    feature.traits().filter(trait => moth.has(trait) or (others >> (Int(trait) % 32)) & 1 == 1)
-  })
 }
 
 test "it agrees with a plain check on choices of traits" (moth: u8, doubts: [(Feature, u32); 4]) {
@@ -167,26 +135,4 @@ test "ruling out the trait that was observed leaves just its false drops" {
   fallen = plain_identify(several_blocks, [[:oak]])
   expect several_blocks_collection.list([[:oak]], [:oak])
     == Listed { matches: [], false_drops: fallen.false_drops, put_aside: fallen.matches }
-}
-
-fn plain_steps(moths: [Moth], observed: [Observation]) -> List<Step> {
-  List.filled_by(observed.size, last => {
-    piles = plain_identify(moths, observed[..last + 1])
-    Step { matches: piles.matches.size, false_drops: piles.false_drops.size }
-  })
-}
-
-test "each step counts a plain search for the observations so far" (
-  moth: u8,
-  doubts: [(Feature, u32); 3],
-) {
-  observed = guesses(several_blocks[moth], doubts)
-  expect several_blocks_collection.steps(observed) == plain_steps(several_blocks, observed)
-}
-
-test "the steps go on once the pile is empty" {
-  observed = one_by_one(Feature.color.traits())
-  steps = several_blocks_collection.steps(observed)
-  expect steps == plain_steps(several_blocks, observed)
-  expect steps[9] == Step { matches: 0, false_drops: 0 }
 }
