@@ -8,6 +8,7 @@ import ./notches { Hole, notches_per_trait }
 import ./observations { Observation }
 import ./piles
 import ./plain
+import ./search { Search }
 import ./species { Moth }
 import ./traits { Trait }
 
@@ -66,8 +67,8 @@ pub proof fn false_drops_are_explained(
   index: Size,
   observation: Observation,
 ) {
-  require piles.identify(collection, observed).false_drops.all().has(index),
-    observed.has(observation)
+  require piles.identify(Search { collection, observed }).all(:false_drops).has(index)
+  require observed.has(observation)
   claim any trait in observation {
     uncut_holes(collection.moths[index], trait).size == 0
       and every cut in explain(collection.moths[index], trait) { cut.traits.size > 0 }

@@ -15,8 +15,8 @@ test "a false drop's own traits account for every needle" {
   collection = Collection(species.invent_first(500))
   for wanted in Trait.all {
     asked: List<Observation> = [[wanted]]
-    false_drops = piles.identify(collection, asked).false_drops
-    for index in false_drops.cards(0, false_drops.size) {
+    found = piles.identify(Search { collection, observed: asked })
+    for index in found.cards(:false_drops, 0, found.size(:false_drops)) {
       moth = species.invent(index)
       cuts = explain(moth, wanted)
       expect cuts.map(cut => cut.hole) == notches.list(notches.of_trait(wanted))

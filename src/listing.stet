@@ -131,11 +131,11 @@ const hung_lines = Trait.all.map(trait => {
 
 const verdict_room = 32 + 32 + 128 * notches_per_trait
 
-pub fn entry_room(wanted: [Trait]) -> Size { description_room + wanted.size * verdict_room }
+pub fn entry_room(explained: [Trait]) -> Size { description_room + explained.size * verdict_room }
 
 // What `write_entry` has to write.
-pub spec fn entry(index: species.Index, moth: Moth, wanted: [Trait]) -> [u8] {
-  description(index, moth) + wanted.flat_map(trait => verdict(moth, trait))
+pub spec fn entry(index: species.Index, moth: Moth, explained: [Trait]) -> [u8] {
+  description(index, moth) + explained.flat_map(trait => verdict(moth, trait))
 }
 
 // It says yes just when the moth has the trait. Otherwise it lists the trait's uncut holes. If
@@ -168,23 +168,23 @@ spec fn cut_line(hole: Hole, traits: [Trait]) -> [u8] {
     + "\n".bytes
 }
 
-// Describes a card, accounts for the needles of each wanted trait, and returns the size of it all.
-// A true match needs no explaining, so it's given no traits.
+// Describes a card, accounts for the needles of each explained trait, and returns the size of it
+// all. A true match needs no explaining, so it's given no traits.
 pub inline fn write_entry(
   edit room: [u8],
   index: species.Index,
   moth: Bundles,
-  wanted: [Trait],
+  explained: [Trait],
 ) -> Size {
-  proved require room.size >= description_room + wanted.size * verdict_room
+  proved require room.size >= description_room + explained.size * verdict_room
   claim never panics
-  claim result <= description_room + wanted.size * verdict_room
-  claim result <= room.size and room[..result] == entry(index, moth_of(moth), wanted)
+  claim result <= description_room + explained.size * verdict_room
+  claim result <= room.size and room[..result] == entry(index, moth_of(moth), explained)
 
   var at = describe(edit room[..description_room], index, moth)
-  for done, trait in wanted {
+  for done, trait in explained {
     invariant at <= description_room + done * verdict_room
-    invariant at <= room.size and room[..at] == entry(index, moth_of(moth), wanted[..done])
+    invariant at <= room.size and room[..at] == entry(index, moth_of(moth), explained[..done])
 
     at += give_verdict(edit room[at..at + verdict_room], moth, trait)
   }

@@ -23,9 +23,9 @@ test "a card's number is right where it gains a digit" {
   check_description(number - 1, species.invent(number - 1))
 }
 
-fn plain_false_drop(index: species.Index, moth: Moth, wanted: [Trait]) -> Text {
+fn plain_false_drop(index: species.Index, moth: Moth, explained: [Trait]) -> Text {
   var text = plain_description(index, moth)
-  for trait in wanted {
+  for trait in explained {
     if moth.has(trait) {
       text.add("  {trait.name}: yes, which cut holes {hole_numbers(notches.of_trait(trait))}\n")
       continue
@@ -51,17 +51,17 @@ fn plain_false_drop(index: species.Index, moth: Moth, wanted: [Trait]) -> Text {
 
 fn joined_names(traits: [Trait]) -> Text { traits.map(trait => trait.name).join(" and ") }
 
-fn check_false_drop(index: species.Index, moth: Moth, wanted: [Trait]) {
-  var room = List.filled(entry_room(wanted), u8(0))
-  size = write_entry(edit room, index, bundled(moth), wanted)
-  expect room[..size].utf8_lossy() == plain_false_drop(index, moth, wanted)
+fn check_false_drop(index: species.Index, moth: Moth, explained: [Trait]) {
+  var room = List.filled(entry_room(explained), u8(0))
+  size = write_entry(edit room, index, bundled(moth), explained)
+  expect room[..size].utf8_lossy() == plain_false_drop(index, moth, explained)
 }
 
 test "any species is explained as the plain version does" (
   index: species.Index,
-  wanted: List<Trait>,
+  explained: List<Trait>,
 ) {
-  check_false_drop(index, species.invent(index), wanted)
+  check_false_drop(index, species.invent(index), explained)
 }
 
 // These have the longest lines.

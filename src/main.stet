@@ -7,6 +7,7 @@ import ./command_line { Find }
 import ./observations { Mistake, max_count }
 import ./piles
 import ./report
+import ./search { Search }
 import ./species
 import ./steps
 
@@ -24,27 +25,22 @@ const exhibit = Exhibit()
 
 fn find(words: [Text], options: Find) {
   // What's reported is a search of all the species, for just the observations that were made.
-  claim before report.search(
-    collection: searched,
-    observed: reported,
-    ruled_out: excluded,
-    steps: counted,
-    view: view,
-  ) {
-    searched.moths.size == species.count
+  claim before report.write(piles: reported, steps: counted, view: view) {
+    reported.search.collection.moths.size == species.count
       and (counted is not none) == options.steps
       and (view is :everything) == options.all
       and (options.all or view == :page(options.page else 1))
-      and reported == observations.plain_parse(words)
+      and reported.search.observed == observations.plain_parse(words)
       and if options.not_word is some(word) {
-        excluded == observations.traits_in(word) and excluded.size > 0
+        reported.search.ruled_out == observations.traits_in(word)
+          and reported.search.ruled_out.size > 0
       } else {
-        excluded.size == 0
+        reported.search.ruled_out.size == 0
       }
   }
 
-  claim if succeeds { report.search returned _ }
-  claim report.search.calls.size <= 1
+  claim if succeeds { report.write returned _ }
+  claim report.write.calls.size <= 1
 
   // The words are refused just when one isn't an observation, or too many are different.
   claim (fails Mistake(_))
@@ -53,23 +49,15 @@ fn find(words: [Text], options: Find) {
 
   observed = observations.parse(words)
   ruled_out = if options.not_word is some(word) { observations.parse_word(word) } else { [] }
+  search = Search { collection: exhibit.collection, observed, ruled_out }
 
   started = if options.time { Clock.monotonic() } else { none }
-  found = piles.identify(exhibit.collection, observed, ruled_out)
-  counts = if options.steps { steps.count(exhibit.collection, observed) } else { none }
+  found = piles.identify(search)
+  counts = if options.steps { steps.count(search) } else { none }
   if started is some(start) { Log.line("the search took {Clock.monotonic() - start}") }
 
   io.with_stdout(print => {
-    _ = report.search(
-      exhibit.collection,
-      index => bundles.invent(index),
-      observed,
-      ruled_out,
-      found,
-      counts,
-      options.view(),
-      print,
-    )
+    _ = report.write(found, counts, index => bundles.invent(index), options.view(), print)
   })
 }
 

@@ -1,15 +1,18 @@
+import ./collection { Collection }
 import ./model {
   Listed, guesses, notch_count, one_by_one, plain_identify, several_blocks,
   several_blocks_collection,
 }
-import ./traits { Feature }
+import ./observations { Observation }
+import ./species { Moth }
+import ./traits { Feature, Trait }
 
 fn Collection.list(self, observed: [Observation], ruled_out: [Trait] = []) -> Listed {
-  piles = identify(self, observed, ruled_out)
+  piles = identify(Search { collection: self, observed, ruled_out })
   Listed {
-    matches: piles.matches.cards(0, piles.matches.size),
-    false_drops: piles.false_drops.cards(0, piles.false_drops.size),
-    put_aside: piles.put_aside.cards(0, piles.put_aside.size),
+    matches: piles.cards(:matches, 0, piles.size(:matches)),
+    false_drops: piles.cards(:false_drops, 0, piles.size(:false_drops)),
+    put_aside: piles.cards(:put_aside, 0, piles.size(:put_aside)),
   }
 }
 
@@ -65,31 +68,31 @@ test "observations that overlap match only the trait that they share" {
 test "any stretch of a pile is that stretch of the plain one" (moth: u8, choice: u8, a: u8, b: u8) {
   seen = several_blocks[moth].traits.filter(trait => (choice >> Int(trait.feature)) & 1 == 1)
   observed = one_by_one(seen)
-  piles = identify(several_blocks_collection, observed)
+  piles = identify(Search { collection: several_blocks_collection, observed })
   expected = plain_identify(several_blocks, observed)
-  for (pile, cards) in [
-    (piles.matches, expected.matches),
-    (piles.false_drops, expected.false_drops),
+  for (kind, cards) in [
+    (Kind.matches, expected.matches),
+    (Kind.false_drops, expected.false_drops),
   ] {
-    expect pile.size == cards.size
+    expect piles.size(kind) == cards.size
     (start, end) = (cards.size * min(a, b) / 255, cards.size * max(a, b) / 255)
-    expect pile.cards(start, end) == cards[start..end]
+    expect piles.cards(kind, start, end) == cards[start..end]
   }
 }
 
 test "a page may start at any card, even where blocks meet or have none" {
   seen: List<Trait> = each([:oak, :night], [:oak, :night, :eyed, :green])
   observed = one_by_one(seen)
-  piles = identify(several_blocks_collection, observed)
+  piles = identify(Search { collection: several_blocks_collection, observed })
   expected = plain_identify(several_blocks, observed)
-  for (pile, cards) in [
-    (piles.matches, expected.matches),
-    (piles.false_drops, expected.false_drops),
+  for (kind, cards) in [
+    (Kind.matches, expected.matches),
+    (Kind.false_drops, expected.false_drops),
   ] {
     for start in 0..=cards.size {
       end = min(start + 5, cards.size)
-      expect pile.cards(start, end) == cards[start..end]
-      expect pile.cards(start, start).is_empty()
+      expect piles.cards(kind, start, end) == cards[start..end]
+      expect piles.cards(kind, start, start).is_empty()
     }
   }
 }

@@ -1,13 +1,13 @@
 // All the text that a user sees. Holes and cards are numbered from 1 here, and from 0 inside.
 import ./bundles { Bundles, moth_of }
-import ./collection { Collection }
 import ./listing { hole_number, hole_numbers }
 import ./names
 import ./notches { Holes }
 import ./observations { Observation }
 import ./paging { View }
-import ./piles { Pile, Piles }
+import ./piles { Piles }
 import ./plain
+import ./search { Kind, Search }
 import ./species { Moth }
 import ./spool { Spool }
 import ./steps { Step, are_steps }
@@ -151,46 +151,36 @@ pub spec fn describes(moth_at: pure fn(species.Index) -> Bundles, moths: [Moth])
 
 // Passes the result of a search to `print` a chunk at a time, since a pile can be long. It returns
 // the record of all that it passed.
-pub simd fn search<E>(
-  collection: Collection,
-  moth_at: pure fn(species.Index) -> Bundles,
-  observed: [Observation],
-  ruled_out: [Trait],
+pub simd fn write<E>(
   piles: Piles,
   steps: List<Step>?,
+  moth_at: pure fn(species.Index) -> Bundles,
   view: View,
   print: fn([u8]) fails E,
 ) -> ProofOnly<List<u8>> {
-  proved require describes(moth_at, collection.moths),
-    piles.answer(collection.moths, observed, ruled_out)
-  proved require if steps is some(counts) { are_steps(counts, collection.moths, observed) }
+  spec moths = piles.search.collection.moths
+  proved require describes(moth_at, moths), piles.are_right()
+  proved require if steps is some(counts) { are_steps(counts, moths, piles.search.observed) }
   claim never panics
   claim if succeeds {
-    result == plain_search(collection.moths, observed, ruled_out, steps is not none, view)
+    result
+      == plain_search(moths, piles.search.observed, piles.search.ruled_out, steps is not none, view)
   }
 
-  named = observations.named_traits(observed)
+  Search { collection, observed, ruled_out } = piles.search
+  explained = observations.named_traits(observed)
   var output = Spool(chunk_size)
-  if view is :everything { output.expect_chunks(listing.entry_room(named)) }
-  left_count = piles.matches.size + piles.false_drops.size
-  output.add(summary(collection.deck.size, observed, piles.put_aside.size + left_count), print)
-  if steps is some(counts) { output.add(step_lines(collection, observed, counts), print) }
+  if view is :everything { output.expect_chunks(listing.entry_room(explained)) }
+  left_count = piles.size(:matches) + piles.size(:false_drops)
+  output.add(summary(collection.deck.size, observed, piles.size(:put_aside) + left_count), print)
+  if steps is some(counts) { output.add(step_lines(piles.search, counts), print) }
   if not ruled_out.is_empty() {
-    output.add(ruled_out_line(ruled_out, piles.put_aside.size, left_count), print)
+    output.add(ruled_out_line(ruled_out, piles.size(:put_aside), left_count), print)
   }
 
-  add_pile(edit output, "TRUE MATCHES", collection.moths, moth_at, piles.matches, [], view, print)
-  add_pile(
-    edit output,
-    "FALSE DROPS",
-    collection.moths,
-    moth_at,
-    piles.false_drops,
-    named,
-    view,
-    print,
-  )
-  output.add(footer(max(piles.matches.size, piles.false_drops.size), view), print)
+  add_pile(edit output, "TRUE MATCHES", piles, :matches, [], moth_at, view, print)
+  add_pile(edit output, "FALSE DROPS", piles, :false_drops, explained, moth_at, view, print)
+  output.add(footer(max(piles.size(:matches), piles.size(:false_drops)), view), print)
   output.finish(print)
 }
 
@@ -198,33 +188,36 @@ pub simd fn search<E>(
 inline fn add_pile<E>(
   edit output: Spool,
   title: Str,
-  moths: ProofOnly<List<Moth>>,
-  moth_at: pure fn(species.Index) -> Bundles,
-  pile: Pile,
+  piles: Piles,
+  kind: Kind,
   explained: [Trait],
+  moth_at: pure fn(species.Index) -> Bundles,
   view: View,
   print: fn([u8]) fails E,
 ) {
+  spec moths = piles.search.collection.moths
+  spec pile = piles.all(kind)
   proved require describes(moth_at, moths), pile.size <= species.count
   proved require explained.size <= Trait.all.size
-  proved require every card in pile.all() { 0 <= card < moths.size }
+  proved require every card in pile { 0 <= card < moths.size }
   claim never panics
   claim if succeeds {
-    output.text() == (old output).text() + plain_pile(title, moths, pile.all(), explained, view)
+    output.text() == (old output).text() + plain_pile(title, moths, pile, explained, view)
   }
 
-  output.add("\n{title}: {pile.size.with_commas()}{part_shown(pile.size, view)}\n", print)
+  size = piles.size(kind)
+  output.add("\n{title}: {size.with_commas()}{part_shown(size, view)}\n", print)
   spec before = output.text()
-  (start, end) = view.span(pile.size)
+  (start, end) = view.span(size)
   var first = start
   while first < end {
     invariant start <= first <= end
-    invariant output.text() == before + entries(moths, pile.all()[start..first], explained)
+    invariant output.text() == before + entries(moths, pile[start..first], explained)
     decreases end - first
 
-    cards = pile.cards(first, min(first + batch_size, end))
+    cards = piles.cards(kind, first, min(first + batch_size, end))
     for done, card in cards {
-      invariant output.text() == before + entries(moths, pile.all()[start..first + done], explained)
+      invariant output.text() == before + entries(moths, pile[start..first + done], explained)
 
       add_entry(edit output, card, moth_at(card), explained, print)
     }
@@ -300,13 +293,14 @@ fn summary(deck_size: Size, observed: [Observation], fallen_count: Size) -> Text
 }
 
 // Says what each observation did to the pile.
-fn step_lines(collection: Collection, observed: [Observation], steps: [Step]) -> Text {
-  proved require are_steps(steps, collection.moths, observed)
+fn step_lines(search: Search, steps: [Step]) -> Text {
+  spec moths = search.collection.moths
+  proved require are_steps(steps, moths, search.observed)
   claim never panics
-  claim result.bytes == plain_steps(collection.moths, observed)
+  claim result.bytes == plain_steps(moths, search.observed)
 
-  var text = "\nSTEPS\n", went_in = collection.deck.size
-  spec moths = collection.moths
+  observed = search.observed
+  var text = "\nSTEPS\n", went_in = search.collection.deck.size
   proof plain.piles_fit_the_deck(moths, observed[..0])
   for done, step in steps {
     invariant went_in == plain.fallen_count(moths, observed[..done])

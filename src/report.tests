@@ -18,17 +18,10 @@ fn searched(
 ) -> Text {
   var output = List<u8>()
   collection = Collection(moths)
-  found = piles.identify(collection, observed, ruled_out)
-  _ = search(
-    collection,
-    index => bundled(moths[index]),
-    observed,
-    ruled_out,
-    found,
-    if shows_steps { steps.count(collection, observed) } else { none },
-    view,
-    bytes => output.extend(bytes),
-  )
+  search = Search { collection, observed, ruled_out }
+  found = piles.identify(search)
+  counts = if shows_steps { steps.count(search) } else { none }
+  _ = write(found, counts, index => bundled(moths[index]), view, bytes => output.extend(bytes))
   output.utf8_lossy()
 }
 

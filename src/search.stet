@@ -8,7 +8,7 @@ import ./plain
 import ./traits { Trait }
 
 // What a visitor asked, and of which cards.
-pub data Search { collection: read Collection, observed: [Observation], ruled_out: [Trait] }
+pub data Search { collection: read Collection, observed: [Observation], ruled_out: [Trait] = [] }
 
 pub type Kind = matches | false_drops | put_aside
 

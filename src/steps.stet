@@ -2,7 +2,6 @@
 part proofs/steps
 
 import ./blocks { Block, block_cards }
-import ./collection { Collection }
 import ./observations { Observation, has_any }
 import ./plain
 import ./search {
@@ -22,21 +21,21 @@ pub spec fn are_steps(steps: [Step], moths: [Moth], observed: [Observation]) -> 
 }
 
 // Counts the piles after each observation. One pass does it, where a search for each would needle
-// the first observations again and again.
-pub simd fn count(collection: Collection, observed: [Observation]) -> List<Step> {
+// the first observations again and again. Nothing is ruled out until after the last step.
+pub simd fn count(search: Search) -> List<Step> {
   claim never panics
   claim terminates
-  claim are_steps(result, collection.moths, observed)
+  claim are_steps(result, search.collection.moths, search.observed)
 
-  search = Search { collection, observed, ruled_out: [] }
-  var steps = List.filled(observed.size, Step { matches: 0, false_drops: 0 })
-  for number in 0..blocks.block_count(collection.deck.size) {
+  var steps = List.filled(search.observed.size, Step { matches: 0, false_drops: 0 })
+  for number in 0..blocks.block_count(search.collection.deck.size) {
     count_block(search, edit steps, number)
   }
 
   prove every last, step in steps {
-    step.matches == plain.matches(collection.moths, observed[..last + 1]).size
-      and step.false_drops == plain.false_drops(collection.moths, observed[..last + 1]).size
+    step.matches == plain.matches(search.collection.moths, search.observed[..last + 1]).size
+      and step.false_drops
+        == plain.false_drops(search.collection.moths, search.observed[..last + 1]).size
   } by {
     all_are_counted(search.first(last + 1), step)
   }

@@ -13,12 +13,13 @@ test "each step counts a plain search for the observations so far" (
   doubts: [(Feature, u32); 3],
 ) {
   observed = guesses(several_blocks[moth], doubts)
-  expect count(several_blocks_collection, observed) == plain_steps(several_blocks, observed)
+  expect count(Search { collection: several_blocks_collection, observed })
+    == plain_steps(several_blocks, observed)
 }
 
 test "the steps go on once the pile is empty" {
   observed = one_by_one(Feature.color.traits())
-  steps = count(several_blocks_collection, observed)
+  steps = count(Search { collection: several_blocks_collection, observed })
   expect steps == plain_steps(several_blocks, observed)
   expect steps[9] == Step { matches: 0, false_drops: 0 }
 }
