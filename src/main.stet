@@ -4,6 +4,7 @@ import io
 import ./bundles
 import ./collection { Collection }
 import ./command_line { Find }
+import ./drawings
 import ./observations { Mistake, max_count }
 import ./piles
 import ./report
@@ -67,7 +68,7 @@ fn run() {
     any command_line.read returned command { command == :find(words, options) }
   }
 
-  claim before report.card(index, moth) {
+  claim before drawings.card(index, moth) {
     moth == species.invent(index)
       and any command_line.read returned command { command == :card(index + 1) }
   }
@@ -83,9 +84,9 @@ fn run() {
   match command {
     :find(words, options) => find(words, options)
     :card(number) => {
-      io.with_stdout(print => print(report.card(number - 1, species.invent(number - 1))))
+      io.with_stdout(print => print(drawings.card(number - 1, species.invent(number - 1))))
     }
-    :traits => io.with_stdout(print => print(report.code_book()))
+    :traits => io.with_stdout(print => print(drawings.code_book()))
   }
 }
 

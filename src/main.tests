@@ -6,7 +6,7 @@ fn with_tool(scene: fn()) { scenarios.run(main, autostart: false, scene) }
 
 test "traits prints the code book" with scenarios {
   with_tool(() => {
-    expect run_command("traits") == CommandResult { stdout: report.code_book() }
+    expect run_command("traits") == CommandResult { stdout: drawings.code_book() }
   })
 }
 

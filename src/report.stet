@@ -1,8 +1,7 @@
-// All the text that a user sees. Holes and cards are numbered from 1 here, and from 0 inside.
+// The report of a search.
 import ./bundles { Bundles, moth_of }
-import ./listing { hole_number, hole_numbers }
-import ./names
-import ./notches { Holes }
+import ./captions
+import ./listing
 import ./observations { Observation }
 import ./paging { View }
 import ./piles { Piles }
@@ -11,42 +10,13 @@ import ./search { Kind, Search }
 import ./species { Moth }
 import ./spool { Spool }
 import ./steps { Step, are_steps }
-import ./traits { Feature, Trait }
-
-const label_width = 12
+import ./traits { Trait }
 
 // Linux fills a file about a third faster when each write is a large power of two.
 const chunk_size = 256 << 10
 
 // How many of a pile's cards are looked up at once.
 const batch_size = 2048
-
-// Lists every trait, with the holes that it notches.
-pub fn code_book() -> Text {
-  var text =
-    "Each trait notches {notches.notches_per_trait} of a card's {notches.hole_count} holes.\n"
-  for feature in Feature.all {
-    text.add("\n{feature.title}\n")
-    for trait in feature.traits() {
-      text.add("  {trait.name.pad_end(label_width)}{hole_numbers(notches.of_trait(trait))}\n")
-    }
-  }
-
-  text
-}
-
-// Draws each trait's notches, and below them the card's edge, which has them all.
-pub fn card(index: species.Index, moth: Moth) -> Text {
-  var text = blank_sheet()
-  text.add("#{index + 1} {names.of_species(index)}\n\n{ruler}")
-  for trait in moth.traits {
-    draw_edge(edit text, trait.name, notches.of_trait(trait), 'V', '.')
-  }
-
-  draw_edge(edit text, "the card", moth.notches(), 'V', 'o')
-  text.add("\nV is a notch, which lets go of a needle. o is an uncut hole, which hangs on to it.\n")
-  text
-}
 
 // What a search has to print, going by a plain check of the moths.
 pub spec fn plain_search(
@@ -62,12 +32,12 @@ pub spec fn plain_search(
   false_drops = plain.left(moths, plain.false_drops(moths, observed), ruled_out)
   put_aside = plain.put_aside(moths, observed, ruled_out)
   left_count = matches.size + false_drops.size
-  summary(moths.size, observed, plain.fallen_count(moths, observed)).bytes
+  captions.summary(moths.size, observed, plain.fallen_count(moths, observed)).bytes
     + (if shows_steps { plain_steps(moths, observed) } else { [] })
     + (if ruled_out.size > 0 { ruled_out_text(ruled_out, put_aside.size, left_count) } else { [] })
     + plain_pile("TRUE MATCHES", moths, matches, [], view)
     + plain_pile("FALSE DROPS", moths, false_drops, observations.plain_named_traits(observed), view)
-    + footer(max(matches.size, false_drops.size), view).bytes
+    + captions.footer(max(matches.size, false_drops.size), view).bytes
 }
 
 spec fn plain_steps(moths: [Moth], observed: [Observation]) -> [u8] {
@@ -130,7 +100,7 @@ spec fn plain_pile(
   (start, end) = view.span(cards.size)
   "\n{title}: ".bytes
     + decimal_with_commas(cards.size)
-    + part_shown(cards.size, view).bytes
+    + captions.part_shown(cards.size, view).bytes
     + "\n".bytes
     + entries(moths, cards[start..end], explained)
 }
@@ -172,7 +142,10 @@ pub simd fn write<E>(
   var output = Spool(chunk_size)
   if view is :everything { output.expect_chunks(listing.entry_room(explained)) }
   left_count = piles.size(:matches) + piles.size(:false_drops)
-  output.add(summary(collection.deck.size, observed, piles.size(:put_aside) + left_count), print)
+  output.add(
+    captions.summary(collection.deck.size, observed, piles.size(:put_aside) + left_count),
+    print,
+  )
   if steps is some(counts) { output.add(step_lines(piles.search, counts), print) }
   if not ruled_out.is_empty() {
     output.add(ruled_out_line(ruled_out, piles.size(:put_aside), left_count), print)
@@ -180,7 +153,7 @@ pub simd fn write<E>(
 
   add_pile(edit output, "TRUE MATCHES", piles, :matches, [], moth_at, view, print)
   add_pile(edit output, "FALSE DROPS", piles, :false_drops, explained, moth_at, view, print)
-  output.add(footer(max(piles.size(:matches), piles.size(:false_drops)), view), print)
+  output.add(captions.footer(max(piles.size(:matches), piles.size(:false_drops)), view), print)
   output.finish(print)
 }
 
@@ -206,7 +179,7 @@ inline fn add_pile<E>(
   }
 
   size = piles.size(kind)
-  output.add("\n{title}: {size.with_commas()}{part_shown(size, view)}\n", print)
+  output.add("\n{title}: {size.with_commas()}{captions.part_shown(size, view)}\n", print)
   spec before = output.text()
   (start, end) = view.span(size)
   var first = start
@@ -244,52 +217,6 @@ inline fn add_entry<E>(
     (edit room) => listing.write_entry(edit room, index, moth, explained),
     print,
   )
-}
-
-// Says which of a pile's cards are in view, unless they all are.
-fn part_shown(pile_size: Size, view: View) -> Text {
-  (start, end) = view.span(pile_size)
-  if start == end and pile_size > 0 {
-    " (the last is on page {paging.page_count(pile_size)})"
-  } else if end - start < pile_size {
-    " (showing {(start + 1).with_commas()} to {end.with_commas()})"
-  } else {
-    ""
-  }
-}
-
-fn footer(longer_pile_size: Size, view: View) -> Text {
-  last_page = paging.page_count(longer_pile_size)
-  if view is :page(number) and number < last_page {
-    "\nPage {number} of {last_page}. For more, use --page {number + 1} or --all.\n"
-  } else {
-    ""
-  }
-}
-
-// Draws the needles, and counts what fell.
-fn summary(deck_size: Size, observed: [Observation], fallen_count: Size) -> Text {
-  var text = blank_sheet(), needles: Holes = 0
-  text.add(ruler)
-  for observation in observed {
-    for position, trait in observation {
-      label = if position == 0 { trait.name } else { "/{trait.name}" }
-      draw_edge(edit text, label, notches.of_trait(trait), '|', '.')
-      needles |= notches.of_trait(trait)
-    }
-  }
-
-  draw_edge(edit text, "needles", needles, '|', '.')
-
-  text.add("\n{needles.count_ones()} needles went through {deck_size.with_commas()} cards, ")
-  text.add("and {fallen_count.with_commas()} fell out.\n")
-  for feature in Feature.all {
-    if observations.clash(observed, feature) {
-      text.add("No moth has more than one {feature.title}, so none can be a true match.\n")
-    }
-  }
-
-  text
 }
 
 // Says what each observation did to the pile.
@@ -330,31 +257,4 @@ fn ruled_out_line(ruled_out: [Trait], put_aside: Int, left: Int) -> Text {
 
   word = ruled_out.map(trait => trait.name).join("/")
   "\nNot {word}: {put_aside.with_commas()} put aside, {left.with_commas()} left.\n"
-}
-
-// Numbers every eighth hole of the edges that are drawn below it.
-const ruler = draw_ruler()
-
-fn draw_ruler() -> Text {
-  var line = "hole".pad_end(label_width)
-  for hole in 0..notches.hole_count by 8 { line.add(hole_number(hole).pad_end(8)) }
-  "{line.trim_end()}\n"
-}
-
-// Returns an empty text that has room for a typical drawing. One that grew bit by bit would touch a
-// new page of memory at each size.
-fn blank_sheet() -> Text {
-  var text = ""
-  text.reserve(1024)
-  text
-}
-
-fn draw_edge(edit text: Text, label: Str, holes: Holes, marked: Char, unmarked: Char) {
-  text.add(label)
-  for _ in label.size..label_width { text.push(' ') }
-  for hole in 0..notches.hole_count {
-    text.push_char(if notches.has(holes, hole) { marked } else { unmarked })
-  }
-
-  text.push('\n')
 }
