@@ -1,11 +1,12 @@
-// The report of a search.
+// Prints a search's report quickly. plain_report.stet says what it has to print.
 import ./bundles { Bundles, moth_of }
 import ./captions
 import ./listing
-import ./observations { Observation }
+import ./observations
 import ./paging { View }
 import ./piles { Piles }
 import ./plain
+import ./plain_report
 import ./search { Kind, Search }
 import ./species { Moth }
 import ./spool { Spool }
@@ -17,102 +18,6 @@ const chunk_size = 256 << 10
 
 // How many of a pile's cards are looked up at once.
 const batch_size = 2048
-
-// What a search has to print, going by a plain check of the moths.
-pub spec fn plain_search(
-  moths: [Moth],
-  observed: [Observation],
-  ruled_out: [Trait],
-  shows_steps: Bool,
-  view: View,
-) -> [u8] {
-  require moths.size <= species.count
-
-  matches = plain.left(moths, plain.matches(moths, observed), ruled_out)
-  false_drops = plain.left(moths, plain.false_drops(moths, observed), ruled_out)
-  put_aside = plain.put_aside(moths, observed, ruled_out)
-  left_count = matches.size + false_drops.size
-  captions.summary(moths.size, observed, plain.fallen_count(moths, observed)).bytes
-    + (if shows_steps { plain_steps(moths, observed) } else { [] })
-    + (if ruled_out.size > 0 { ruled_out_text(ruled_out, put_aside.size, left_count) } else { [] })
-    + plain_pile("TRUE MATCHES", moths, matches, [], view)
-    + plain_pile("FALSE DROPS", moths, false_drops, observations.plain_named_traits(observed), view)
-    + captions.footer(max(matches.size, false_drops.size), view).bytes
-}
-
-spec fn plain_steps(moths: [Moth], observed: [Observation]) -> [u8] {
-  "\nSTEPS\n".bytes
-    + range_list(0, observed.size).flat_map(done => plain_step(moths, observed, done))
-}
-
-// What went in is what a search for the earlier observations drops. What fell is what a search
-// drops that has this one too.
-spec fn plain_step(moths: [Moth], observed: [Observation], done: Int) -> [u8] {
-  observation = observed.get(done) else return []
-  went_in = plain.fallen_count(moths, observed[..done])
-  matches = plain.matches(moths, observed[..done + 1]).size
-  false_drops = plain.false_drops(moths, observed[..done + 1]).size
-  step_text(done + 1, observation, went_in, matches, false_drops)
-}
-
-spec fn step_text(
-  number: Int,
-  observation: [Trait],
-  went_in: Int,
-  matches: Int,
-  false_drops: Int,
-) -> [u8] {
-  "  ".bytes
-    + signed_decimal(number)
-    + ". ".bytes
-    + observation.map(trait => trait.name).join("/")
-    + ": ".bytes
-    + decimal_with_commas(went_in)
-    + " went in, ".bytes
-    + decimal_with_commas(matches + false_drops)
-    + " fell (".bytes
-    + decimal_with_commas(matches)
-    + " true, ".bytes
-    + decimal_with_commas(false_drops)
-    + " false)\n".bytes
-}
-
-spec fn ruled_out_text(ruled_out: [Trait], put_aside: Int, left: Int) -> [u8] {
-  "\nNot ".bytes
-    + ruled_out.map(trait => trait.name).join("/")
-    + ": ".bytes
-    + decimal_with_commas(put_aside)
-    + " put aside, ".bytes
-    + decimal_with_commas(left)
-    + " left.\n".bytes
-}
-
-// A heading that has the pile's count, and an entry for each card that's in view.
-spec fn plain_pile(
-  title: Str,
-  moths: [Moth],
-  cards: [Int],
-  explained: [Trait],
-  view: View,
-) -> [u8] {
-  require cards.size <= species.count
-
-  (start, end) = view.span(cards.size)
-  "\n{title}: ".bytes
-    + decimal_with_commas(cards.size)
-    + captions.part_shown(cards.size, view).bytes
-    + "\n".bytes
-    + entries(moths, cards[start..end], explained)
-}
-
-spec fn entries(moths: [Moth], cards: [Int], explained: [Trait]) -> [u8] {
-  cards.flat_map(card => entry_at(moths, card, explained))
-}
-
-spec fn entry_at(moths: [Moth], card: Int, explained: [Trait]) -> [u8] {
-  if not (0 <= card < min(moths.size, species.count)) { return [] }
-  listing.entry(card, moths[card], explained)
-}
 
 // Whether `moth_at` gives the moths that the cards were punched from.
 pub spec fn describes(moth_at: pure fn(species.Index) -> Bundles, moths: [Moth]) -> Bool {
@@ -133,8 +38,13 @@ pub simd fn write<E>(
   proved require if steps is some(counts) { are_steps(counts, moths, piles.search.observed) }
   claim never panics
   claim if succeeds {
-    result
-      == plain_search(moths, piles.search.observed, piles.search.ruled_out, steps is not none, view)
+    result == plain_report.text(
+      moths,
+      piles.search.observed,
+      piles.search.ruled_out,
+      steps is not none,
+      view,
+    )
   }
 
   Search { collection, observed, ruled_out } = piles.search
@@ -175,7 +85,7 @@ inline fn add_pile<E>(
   proved require every card in pile { 0 <= card < moths.size }
   claim never panics
   claim if succeeds {
-    output.text() == (old output).text() + plain_pile(title, moths, pile, explained, view)
+    output.text() == (old output).text() + plain_report.pile(title, moths, pile, explained, view)
   }
 
   size = piles.size(kind)
@@ -185,12 +95,13 @@ inline fn add_pile<E>(
   var first = start
   while first < end {
     invariant start <= first <= end
-    invariant output.text() == before + entries(moths, pile[start..first], explained)
+    invariant output.text() == before + plain_report.entries(moths, pile[start..first], explained)
     decreases end - first
 
     cards = piles.cards(kind, first, min(first + batch_size, end))
     for done, card in cards {
-      invariant output.text() == before + entries(moths, pile[start..first + done], explained)
+      invariant output.text()
+        == before + plain_report.entries(moths, pile[start..first + done], explained)
 
       add_entry(edit output, card, moth_at(card), explained, print)
     }
@@ -224,7 +135,7 @@ fn step_lines(search: Search, steps: [Step]) -> Text {
   spec moths = search.collection.moths
   proved require are_steps(steps, moths, search.observed)
   claim never panics
-  claim result.bytes == plain_steps(moths, search.observed)
+  claim result.bytes == plain_report.steps(moths, search.observed)
 
   observed = search.observed
   var text = "\nSTEPS\n", went_in = search.collection.deck.size
@@ -233,7 +144,7 @@ fn step_lines(search: Search, steps: [Step]) -> Text {
     invariant went_in == plain.fallen_count(moths, observed[..done])
     invariant text.bytes
       == "\nSTEPS\n".bytes
-        + range_list(0, done).flat_map(earlier => plain_step(moths, observed, earlier))
+        + range_list(0, done).flat_map(earlier => plain_report.step(moths, observed, earlier))
 
     proof plain.piles_fit_the_deck(moths, observed[..done + 1])
     text.add(step_line(done + 1, observed[done], went_in, step))
@@ -244,7 +155,8 @@ fn step_lines(search: Search, steps: [Step]) -> Text {
 }
 
 fn step_line(number: Int, observation: [Trait], went_in: Int, step: Step) -> Text {
-  claim result.bytes == step_text(number, observation, went_in, step.matches, step.false_drops)
+  claim result.bytes
+    == plain_report.step_text(number, observation, went_in, step.matches, step.false_drops)
 
   word = observation.map(trait => trait.name).join("/")
   fell = step.matches + step.false_drops
@@ -253,7 +165,7 @@ fn step_line(number: Int, observation: [Trait], went_in: Int, step: Step) -> Tex
 }
 
 fn ruled_out_line(ruled_out: [Trait], put_aside: Int, left: Int) -> Text {
-  claim result.bytes == ruled_out_text(ruled_out, put_aside, left)
+  claim result.bytes == plain_report.ruled_out_text(ruled_out, put_aside, left)
 
   word = ruled_out.map(trait => trait.name).join("/")
   "\nNot {word}: {put_aside.with_commas()} put aside, {left.with_commas()} left.\n"

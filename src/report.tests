@@ -1,5 +1,6 @@
 import ./collection { Collection }
 import ./helpers { bundled }
+import ./observations { Observation }
 import ./names
 
 // Summer notches holes 20, 25, 35 and 59, and so do the stray's other traits.
