@@ -101,20 +101,29 @@ pub spec fn culprit_list(hole: Hole, culprits: Culprits) -> [Trait] {
   picked(suspects(hole), culprits)
 }
 
+// Some of a trait's needles, in which the one at its lowest hole is bit 0.
+pub type NeedleSet = u8 where it < needle_sets
+pub const needle_sets = 1 << notches_per_trait
+
+pub spec fn hole_list(trait: Trait, needles: NeedleSet) -> [Hole] {
+  picked(notches.holes_of(trait), needles)
+}
+
 spec fn picked<T: Exact>(items: [T], bits: u64) -> [T] {
   last = items.last() else return []
   picked(items[..items.size - 1], bits) + if has_bit(bits, items.size - 1) { [last] } else { [] }
 }
 
-pub fn name_culprits(hole: Hole, culprits: Culprits) -> List<Trait> {
-  claim result == culprit_list(hole, culprits)
+// Returns the items whose bits are set, such as the culprits among a hole's suspects.
+pub fn pick<T: Copy>(items: [T], bits: u64) -> List<T> {
+  claim identical(result[..], picked(items, bits))
 
-  var named = List<Trait>()
-  for position, suspect in suspects(hole) {
-    if (culprits >> position) & 1 == 1 { named.push(suspect) }
+  var chosen = List<T>()
+  for position, item in items {
+    if (bits >> position) & 1 == 1 { chosen.push(item) }
   }
 
-  named
+  chosen
 }
 
 // The culprits at each of a trait's needles, from the lowest hole up.
@@ -209,25 +218,6 @@ pub inline fn blame(moth: Bundles, wanted: Trait) -> Blame {
   }
 
   total
-}
-
-// Some of a trait's needles, in which the one at its lowest hole is bit 0.
-pub type NeedleSet = u8 where it < needle_sets
-pub const needle_sets = 1 << notches_per_trait
-
-pub spec fn hole_list(trait: Trait, needles: NeedleSet) -> [Hole] {
-  picked(notches.holes_of(trait), needles)
-}
-
-pub fn holes_at(trait: Trait, needles: NeedleSet) -> List<Hole> {
-  claim result == hole_list(trait, needles)
-
-  var holes = List<Hole>()
-  for needle, hole in notches.holes_of(trait) {
-    if (needles >> needle) & 1 == 1 { holes.push(hole) }
-  }
-
-  holes
 }
 
 // A hole that has nothing to blame is uncut.

@@ -33,6 +33,6 @@ test "a false drop's own traits account for every needle" {
 test "blame names the same traits as explain" (index: species.Index, wanted: Trait) {
   culprits = blame(bundles.invent(index), wanted)
   for needle, cut in explain(species.invent(index), wanted) {
-    expect name_culprits(cut.hole, culprits[needle]) == cut.traits
+    expect pick(suspects(cut.hole), culprits[needle]) == cut.traits
   }
 }

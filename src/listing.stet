@@ -3,7 +3,7 @@
 part proofs/listing
 
 import ./bundles { Bundles, moth_of }
-import ./explanation { Culprits }
+import ./explanation { Culprits, NeedleSet }
 import ./names
 import ./notches { Hole, Holes, notches_per_trait }
 import ./species { Moth }
@@ -93,8 +93,9 @@ fn CutLines.new() -> CutLines {
 fn line_for(hole: Hole, culprits: Culprits) -> Phrase<128> {
   claim result.text() == cut_line(hole, explanation.culprit_list(hole, culprits))
 
-  trait_names = explanation.name_culprits(hole, culprits).map(trait => trait.name)
-  Phrase<128>("    hole {hole_number(hole).pad_start(2)} was cut by {trait_names.join(" and ")}\n")
+  traits = explanation.pick(explanation.suspects(hole), culprits)
+  blamed = traits.map(trait => trait.name).join(" and ")
+  Phrase<128>("    hole {hole_number(hole).pad_start(2)} was cut by {blamed}\n")
 }
 
 const cut_lines = CutLines()
@@ -102,6 +103,7 @@ const cut_lines = CutLines()
 // What an explanation can say about one trait.
 data Wording {
   yes: Phrase<64>,
+  hung: List<Phrase<64>>,  // one for each set of needles that it could hang on
   no: Phrase<32>,
   instead: Phrase<32>,
   first_lines: [Size; notches_per_trait],  // where each of its holes starts in cut_lines
@@ -114,20 +116,18 @@ const wordings = Trait.all.map(trait => {
 
   Wording {
     yes: Phrase<64>("  {trait.name}: yes, which cut holes {hole_numbers(holes)}\n"),
+    hung: List.filled_by(explanation.needle_sets, needles => hung_phrase(trait, u8(needles))),
     no: Phrase<32>("  {trait.name}: NO, it has "),
     instead: Phrase<32>("{trait.name} instead, but\n"),
     first_lines,
   }
 })
 
-// Each trait has a line here for every set of its needles that a card could hang on.
-const hung_lines = Trait.all.map(trait => {
-  List.filled_by(explanation.needle_sets, needles => {
-    holes = explanation.holes_at(trait, u8(needles)).map(hole => hole_number(hole))
-    noun = if holes.size == 1 { "hole" } else { "holes" }
-    Phrase<64>("  {trait.name}: NO, and the card hung on at {noun} {holes.join(" ")}\n")
-  })
-})
+fn hung_phrase(trait: Trait, needles: NeedleSet) -> Phrase<64> {
+  holes = explanation.pick(notches.holes_of(trait), needles).map(hole => hole_number(hole))
+  noun = if holes.size == 1 { "hole" } else { "holes" }
+  Phrase<64>("  {trait.name}: NO, and the card hung on at {noun} {holes.join(" ")}\n")
+}
 
 const verdict_room = 32 + 32 + 128 * notches_per_trait
 
@@ -215,7 +215,7 @@ inline fn give_verdict(edit room: [u8], moth: Bundles, wanted: Trait) -> Size {
   proof explanation.uncut_needles_are_right(blame, moth_of(moth), wanted)
   proof hung_line_is_right(wanted, uncut)
   if uncut != 0 {
-    hung_lines[Int(wanted)][uncut].put(edit room, edit at)
+    wording.hung[uncut].put(edit room, edit at)
     return at
   }
 

@@ -101,10 +101,10 @@ proof fn cut_line_is_right(lines: CutLines, trait: Trait, needle: Int, culprits:
 }
 
 proof fn hung_lines_are_right() {
-  claim every trait: Trait { hung_lines[Int(trait)].size == explanation.needle_sets }
+  claim every trait: Trait { wordings[Int(trait)].hung.size == explanation.needle_sets }
   claim every trait: Trait {
     every needles in 1..explanation.needle_sets {
-      hung_lines[Int(trait)][needles].text()
+      wordings[Int(trait)].hung[needles].text()
         == hung_line(trait, explanation.hole_list(trait, u8(needles)))
     }
   }
@@ -118,9 +118,9 @@ proof fn hung_lines_are_right() {
 
 proof fn hung_line_is_right(trait: Trait, needles: explanation.NeedleSet) {
   holes = explanation.hole_list(trait, needles)
-  claim needles < hung_lines[Int(trait)].size, (needles != 0) == (holes.size > 0)
+  claim needles < wordings[Int(trait)].hung.size, (needles != 0) == (holes.size > 0)
   claim if needles != 0 {
-    hung_lines[Int(trait)][needles].text() == hung_line(trait, holes)
+    wordings[Int(trait)].hung[needles].text() == hung_line(trait, holes)
   }
 
   hung_lines_are_right()
