@@ -10,14 +10,27 @@ import ./species { Moth }
 import ./spool { Phrase }
 import ./traits { Trait }
 
-// A card's number is written as its thousands and then its last three digits.
-const number_starts = List.filled_by(species.count / 1000 + 1, n => Phrase<8>("\n#{n}"))
-const number_ends = List.filled_by(1000, n => Phrase<4>(n.zero_pad(3)))
-const genera = List.filled_by(names.word_count, n => Phrase<16>(" {names.genus(n)} "))
-const epithets = List.filled_by(names.word_count, n => Phrase<16>("{names.epithet(n)}\n "))
-const trait_words = bundles.all.map(own => Phrase<32>(own.map(trait => " {trait.name}").join("")))
+// A phrase may overwrite all the bytes that it's padded to, so that's the room that it needs.
+const number_start_room = 8
+const number_end_room = 4
+const name_word_room = 16
+const bundle_room = 32
 
-pub const description_room = 8 + 4 + 16 + 16 + 32 * bundles.group_count + 1
+const heading_room = number_start_room + number_end_room + 2 * name_word_room
+pub const description_room = heading_room + bundle_room * bundles.group_count + "\n".size
+
+// A card's number is written as its thousands and then its last three digits.
+const number_starts =
+  List.filled_by(species.count / 1000 + 1, n => Phrase<number_start_room>("\n#{n}"))
+
+const number_ends = List.filled_by(1000, n => Phrase<number_end_room>(n.zero_pad(3)))
+const genera = List.filled_by(names.word_count, n => Phrase<name_word_room>(" {names.genus(n)} "))
+
+const epithets =
+  List.filled_by(names.word_count, n => Phrase<name_word_room>("{names.epithet(n)}\n "))
+
+const trait_words =
+  bundles.all.map(own => Phrase<bundle_room>(own.map(trait => " {trait.name}").join("")))
 
 // What `describe` has to write.
 pub spec fn description(index: species.Index, moth: Moth) -> [u8] {
@@ -52,7 +65,7 @@ pub inline fn describe(edit room: [u8], index: species.Index, moth: Bundles) -> 
   prove room[..at] == heading
 
   for group, bundle in moth {
-    invariant at <= 8 + 4 + 16 + 16 + 32 * group
+    invariant at <= heading_room + bundle_room * group
     invariant room[..at] == heading + moth[..group].flat_map(done => trait_words[done].text())
 
     trait_words[bundle].put(edit room, edit at)
@@ -69,15 +82,23 @@ pub fn hole_numbers(holes: Holes) -> Text {
   notches.list(holes).map(hole => hole_number(hole)).join(" ")
 }
 
+// A verdict is one short line, or else an opening in two halves and a line for each needle.
+const short_verdict_room = 64
+const half_opening_room = 32
+const cut_line_room = 128
+
+const opening_room = 2 * half_opening_room
+const verdict_room = max(short_verdict_room, opening_room + cut_line_room * notches_per_trait)
+
 const line_counts = List.filled_by(notches.hole_count, hole => explanation.culprit_sets(hole))
 const line_starts = List.filled_by(notches.hole_count + 1, hole => line_counts[..hole].sum())
 
 // Each hole in turn has a line here for every set of culprits, in the order of their bits.
-type CutLines { phrases: List<Phrase<128>> }
+type CutLines { phrases: List<Phrase<cut_line_room>> }
   claim every hole in 0..notches.hole_count { has_lines_for(@phrases, hole) }
 
 fn CutLines.new() -> CutLines {
-  var phrases = List<Phrase<128>>()
+  var phrases = List<Phrase<cut_line_room>>()
   for hole in 0..notches.hole_count {
     invariant phrases.size == line_starts[hole]
     invariant every done in 0..hole { has_lines_for(phrases, done) }
@@ -90,22 +111,22 @@ fn CutLines.new() -> CutLines {
   CutLines { phrases }
 }
 
-fn line_for(hole: Hole, culprits: Culprits) -> Phrase<128> {
+fn line_for(hole: Hole, culprits: Culprits) -> Phrase<cut_line_room> {
   claim result.text() == cut_line(hole, explanation.culprit_list(hole, culprits))
 
   traits = explanation.pick(explanation.suspects(hole), culprits)
   blamed = traits.map(trait => trait.name).join(" and ")
-  Phrase<128>("    hole {hole_number(hole).pad_start(2)} was cut by {blamed}\n")
+  Phrase<cut_line_room>("    hole {hole_number(hole).pad_start(2)} was cut by {blamed}\n")
 }
 
 const cut_lines = CutLines()
 
 // What an explanation can say about one trait.
 data Wording {
-  yes: Phrase<64>,
-  hung: List<Phrase<64>>,  // one for each set of needles that it could hang on
-  no: Phrase<32>,
-  instead: Phrase<32>,
+  yes: Phrase<short_verdict_room>,
+  hung: List<Phrase<short_verdict_room>>,  // one for each set of needles that it could hang on
+  no: Phrase<half_opening_room>,
+  instead: Phrase<half_opening_room>,
   first_lines: [Size; notches_per_trait],  // where each of its holes starts in cut_lines
 }
 
@@ -115,21 +136,21 @@ const wordings = Trait.all.map(trait => {
   for needle, hole in notches.list(holes) { first_lines[needle] = line_starts[hole] }
 
   Wording {
-    yes: Phrase<64>("  {trait.name}: yes, which cut holes {hole_numbers(holes)}\n"),
+    yes: Phrase<short_verdict_room>("  {trait.name}: yes, which cut holes {hole_numbers(holes)}\n"),
     hung: List.filled_by(explanation.needle_sets, needles => hung_phrase(trait, u8(needles))),
-    no: Phrase<32>("  {trait.name}: NO, it has "),
-    instead: Phrase<32>("{trait.name} instead, but\n"),
+    no: Phrase<half_opening_room>("  {trait.name}: NO, it has "),
+    instead: Phrase<half_opening_room>("{trait.name} instead, but\n"),
     first_lines,
   }
 })
 
-fn hung_phrase(trait: Trait, needles: NeedleSet) -> Phrase<64> {
+fn hung_phrase(trait: Trait, needles: NeedleSet) -> Phrase<short_verdict_room> {
   holes = explanation.pick(notches.holes_of(trait), needles).map(hole => hole_number(hole))
   noun = if holes.size == 1 { "hole" } else { "holes" }
-  Phrase<64>("  {trait.name}: NO, and the card hung on at {noun} {holes.join(" ")}\n")
+  Phrase<short_verdict_room>(
+    "  {trait.name}: NO, and the card hung on at {noun} {holes.join(" ")}\n"
+  )
 }
-
-const verdict_room = 32 + 32 + 128 * notches_per_trait
 
 pub fn entry_room(explained: [Trait]) -> Size { description_room + explained.size * verdict_room }
 
@@ -225,7 +246,7 @@ inline fn give_verdict(edit room: [u8], moth: Bundles, wanted: Trait) -> Size {
   spec opening = "  {wanted.name}: NO, it has {actual.name} instead, but\n".bytes
   spec cuts = explanation.explain(moth_of(moth), wanted)
   for needle in 0..notches_per_trait {
-    invariant at <= 32 + 32 + 128 * needle and at <= room.size
+    invariant at <= opening_room + cut_line_room * needle and at <= room.size
     invariant room[..at] == opening + cuts[..needle].flat_map(cut => cut_line(cut.hole, cut.traits))
 
     proof cut_line_is_right(cut_lines, wanted, needle, blame[needle])

@@ -87,7 +87,7 @@ test "a card that hung on lists just that trait's uncut holes" {
 // A verdict only has these lines if the trait's other holes are cut too, which they seldom are.
 test "the line that blames all of a hole's suspects names each of them" {
   hole = each(0..notches.hole_count)
-  var room = [u8(0); 128], at: Size = 0
+  var room = [u8(0); cut_line_room], at: Size = 0
   cut_lines.phrases[line_starts[hole + 1] - 1].put(edit room, edit at)
   blamed = joined_names(explanation.suspects(hole))
   expect room[..at] == "    hole {hole_number(hole).pad_start(2)} was cut by {blamed}\n".bytes

@@ -78,7 +78,7 @@ proof fn first_lines_are_right() {
   }
 }
 
-spec fn has_lines_for(phrases: [Phrase<128>], hole: Hole) -> Bool {
+spec fn has_lines_for(phrases: [Phrase<cut_line_room>], hole: Hole) -> Bool {
   line_starts[hole] + explanation.culprit_sets(hole) <= phrases.size
     and every culprits in 0..explanation.culprit_sets(hole) {
       phrases[line_starts[hole] + culprits].text()
