@@ -6,6 +6,7 @@ pub const word_bits = 64
 pub const block_words = 32
 pub const block_cards = block_words * word_bits
 const cache_line_words = 8
+const prefetch_distance = 2  // in blocks
 
 pub type Block = [u64; block_words]
 
@@ -69,8 +70,10 @@ pub inline fn keep_common(edit block: Block, array: [u64], number: Size) {
       == (is_set(old block, position) and is_set(array, number * block_cards + position))
   }
 
+  // A search reads one block from each of many arrays in turn, which the processor may not foresee.
+  // Asking for a later block of this array now gives it time to reach the cache.
   for line in 0..block_words by cache_line_words {
-    array.prefetch((number + 2) * block_words + line)
+    array.prefetch((number + prefetch_distance) * block_words + line)
   }
 
   words = array.chunk(number, block_words)

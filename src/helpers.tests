@@ -6,7 +6,7 @@ import ./traits { Feature }
 pub fn bundled(moth: Moth) -> Bundles {
   var found = List<Size>()
   for bundle, own in bundles.all {
-    if own.all(trait => moth.has(trait)) { found.push(bundle) }
+    if own.all(trait => moth.traits.has(trait)) { found.push(bundle) }
   }
 
   [first, second, third] = found else panic("a moth has one trait of each feature")

@@ -26,7 +26,7 @@ test "a card's number is right where it gains a digit" {
 fn plain_false_drop(index: species.Index, moth: Moth, explained: [Trait]) -> Text {
   var text = plain_description(index, moth)
   for trait in explained {
-    if moth.has(trait) {
+    if moth.traits.has(trait) {
       text.add("  {trait.name}: yes, which cut holes {hole_numbers(notches.of_trait(trait))}\n")
       continue
     }

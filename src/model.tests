@@ -38,6 +38,7 @@ pub const several_blocks_collection = Collection(several_blocks)
 // Each observation offers one of the moth's own traits, so that something falls, and some others.
 pub fn guesses(moth: Moth, doubts: [(Feature, u32)]) -> List<Observation> {
   doubts.map(((feature, others)) => {
-    feature.traits().filter(trait => moth.has(trait) or (others >> (Int(trait) % 32)) & 1 == 1)
+    feature.traits()
+      .filter(trait => moth.traits.has(trait) or (others >> (Int(trait) % 32)) & 1 == 1)
   })
 }

@@ -177,10 +177,11 @@ pub fn clash(observed: [Observation], feature: Feature) -> Bool {
   }
 
   species.choices[Int(feature)].all(trait => {
-    observed.any(observation => rules_out(observation, trait))
+    observed.any(observation => clashes_with(observation, trait))
   })
 }
 
-fn rules_out(observation: [Trait], trait: Trait) -> Bool {
+// Whether the observation is of the trait's feature, but doesn't offer the trait.
+fn clashes_with(observation: [Trait], trait: Trait) -> Bool {
   observation.all(offered => offered.feature == trait.feature and offered != trait)
 }

@@ -128,7 +128,7 @@ test "it agrees with a plain check when traits are ruled out" (
 }
 
 test "a card that's notched for a ruled-out trait by accident stays in its pile" {
-  moths = several_blocks.filter(moth => notch_count(moth, :oak) == 4 and not moth.has(:oak))
+  moths = several_blocks.filter(moth => notch_count(moth, :oak) == 4 and not moth.traits.has(:oak))
   piles = Collection(moths).list([[:eyed]], [:oak])
   expect piles == plain_identify(moths, [[:eyed]])
   expect not piles.matches.is_empty() and not piles.false_drops.is_empty()

@@ -15,8 +15,6 @@ pub spec fn Moth.has_one_of_each(self) -> Bool {
   every position, trait in @traits { Int(trait.feature) == position }
 }
 
-pub fn Moth.has(self, trait: Trait) -> Bool { @traits.has(trait) }
-
 // The notches of the moth's card.
 pub fn Moth.notches(self) -> Holes {
   claim every hole in 0..notches.hole_count { has_bit(result, hole) == notches.cuts(@traits, hole) }

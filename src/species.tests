@@ -10,6 +10,6 @@ test "the traits of a feature are about equally common" {
   moths = invent_first(4800)
   for trait in Trait.all {
     fair_share = moths.size / trait.feature.traits().size
-    expect fair_share * 3 / 4 < moths.count(moth => moth.has(trait)) < fair_share * 5 / 4
+    expect fair_share * 3 / 4 < moths.count(moth => moth.traits.has(trait)) < fair_share * 5 / 4
   }
 }
