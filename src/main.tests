@@ -17,14 +17,7 @@ test "a run needs a command" with scenarios {
   })
 }
 
-test "the help shows a choice of traits, the steps and --not" with scenarios {
-  with_tool(() => {
-    expect run_command("--help").stdout.contains("find spotted gray/brown dusk/night oak --steps")
-    expect run_command("--help").stdout.contains("find eyed green --not oak")
-  })
-}
-
-test "the help points to find's own help" with scenarios {
+test "the help gives examples, points to find's own help, and lists the commands" with scenarios {
   expected = """
     usage: moths COMMAND
     Identifies moths by pushing needles through a million edge-notched cards.
@@ -120,22 +113,13 @@ test "find refuses a word that isn't a trait, and needs at least one" with scena
   })
 }
 
-test "find says what's wrong with a choice of traits" with scenarios {
+test "find says what's wrong with an observation, or with the word after --not" with scenarios {
   (words, reason) = each(
     ("eyed gray/mauve", "mauve isn't a trait (see moths traits)"),
     ("gray/", "gray/ has an empty part (put a trait on each side of every /)"),
     ("gray/oak", "gray/oak mixes traits of different features (see moths traits)"),
     (food_pairs()[..101].join(" "), "a search can't have more than 100 different observations"),
-  )
-
-  with_tool(() => {
-    expect run_command("find {words}")
-      == CommandResult { exit_code: 2, stderr: "moths: {reason}\n" }
-  })
-}
-
-test "the word after --not is refused like an observation, but after them" with scenarios {
-  (words, reason) = each(
+    // The word after --not is refused like an observation, but after them.
     ("eyed --not mauve", "mauve isn't a trait (see moths traits)"),
     ("eyed --not oak/", "oak/ has an empty part (put a trait on each side of every /)"),
     ("eyed --not gray/oak", "gray/oak mixes traits of different features (see moths traits)"),

@@ -2,16 +2,24 @@
 # Tests the output and exit codes of the built program, $PROGRAM. It runs in an empty folder.
 set -eu
 
-# Runs the program, saves what it prints in the files out and err, and checks its exit code.
-expect_exit() {
-  expected_code=$1
-  shift
+# Runs the program and checks its exit code. The first two arguments are the files for its standard
+# output and standard error.
+expect_exit_writing_to() {
+  out_file=$1
+  err_file=$2
+  expected_code=$3
+  shift 3
   code=0
-  "$PROGRAM" "$@" > out 2> err || code=$?
+  "$PROGRAM" "$@" > "$out_file" 2> "$err_file" || code=$?
   if [ "$code" != "$expected_code" ]; then
-    echo "$*: expected exit code $expected_code, but got $code: $(cat err)"
+    echo "$* > $out_file 2> $err_file: expected exit code $expected_code, but got $code"
+    if [ -f "$err_file" ]; then cat "$err_file"; fi
     exit 1
   fi
+}
+
+expect_exit() {
+  expect_exit_writing_to out err "$@"
 }
 
 expect_text() {
@@ -30,17 +38,13 @@ expect_text err "purple isn't a trait"
 
 # Output that's cut short mustn't pass for whole, or for a crash, whether it's one chunk or many.
 for words in 'traits' 'card 1' 'find oak' 'find oak --all' '--help' 'help' 'find --help'; do
-  code=0
-  "$PROGRAM" $words > /dev/full 2> err || code=$?
-  [ "$code" = 3 ] || { echo "$words: expected exit code 3 on a full disk, but got $code"; exit 1; }
+  expect_exit_writing_to /dev/full err 3 $words
   expect_text err 'the output is incomplete'
 done
 
 # The results are whole without the line from --time.
 expect_exit 0 find oak
-code=0
-"$PROGRAM" find oak --time > timed 2> /dev/full || code=$?
-[ "$code" = 0 ] || { echo "expected exit code 0 for a lost --time line, but got $code"; exit 1; }
+expect_exit_writing_to timed /dev/full 0 find oak --time
 cmp out timed
 
 # Each of these has a hole that no other trait cuts.
