@@ -1,26 +1,44 @@
 # Needles Through Moth Cards
 
 `moths` identifies moths by pushing simulated needles through a million edge-notched cards, and
-explains why each wrong species fell out with the right ones.
+explains why each wrong species fell out with the right ones. It's for a museum exhibit on how such
+cards once worked, and why they sometimes got it wrong.
 
 Each invented species has eight traits, each trait notches 4 of a card's 64 holes, and a card carries
 all its notches together. Push needles through the holes of the traits that you saw, and every card
 that's notched at all of them falls out. A notch doesn't say which trait cut it, so some cards fall
 by accident. Those are the *false drops*.
 
-## Running it
+## A first search
+
+Build the program, and give `find` the traits that you saw:
 
     stet build -o tmp/moths
-    tmp/moths traits                             # the traits, and the holes that each one notches
-    tmp/moths find eyed green night birch        # the first five true matches and false drops
-    tmp/moths find eyed green night birch --page 2
-    tmp/moths find spotted gray/brown oak        # gray or brown
-    tmp/moths find eyed green --not oak          # but it wasn't on oak
-    tmp/moths find spotted oak --steps           # what each observation did to the pile
-    tmp/moths find oak --all --time > tmp/oak    # every card, and how long the search took
-    tmp/moths card 57859                         # draws a card, and the notches of each trait
+    tmp/moths find eyed green large feathery spring night birch
 
-That first search drops 77 true matches and 7 false drops, such as this one:
+It draws the needles, and lists the cards that fell out:
+
+    hole        1       9       17      25      33      41      49      57
+    eyed        ......................................|....|...|......|.........
+    green       |...|.....|.....................|...............................
+    large       .............|.............................|.|..........|.......
+    feathery    ..|...........................|..........|.....................|
+    spring      .......................|.......................|............||..
+    night       ........|......................|......|..............|..........
+    birch       .................|...|......................|...........|.......
+    needles     |.|.|...|.|..|...|...|.|......|||.....|..|.|||.|.....||.|...||.|
+
+    24 needles went through 1,000,000 cards, and 3 fell out.
+
+    TRUE MATCHES: 2
+
+    #690535 Heterophila planicornis
+      eyed green large feathery spring night farmland birch
+
+    #845588 Dasyneura laxicomis
+      eyed green large feathery spring night moor birch
+
+    FALSE DROPS: 1
 
     #57859 Platyptera gracilipuncta
       checkered green large feathery spring night riverbank birch
@@ -30,13 +48,26 @@ That first search drops 77 true matches and 7 false drops, such as this one:
         hole 48 was cut by spring
         hole 55 was cut by riverbank
       green: yes, which cut holes 1 5 11 33
+      large: yes, which cut holes 14 44 46 57
+      feathery: yes, which cut holes 3 31 42 64
+      spring: yes, which cut holes 24 48 61 62
       night: yes, which cut holes 9 32 39 54
       birch: yes, which cut holes 18 22 45 57
+
+Two moths have all seven traits. The third is checkered and not eyed, but its other traits happened to
+cut all four of eyed's holes.
 
 `find brown` and `find night` have no false drops, because each has a hole that no other trait cuts:
 38 for brown, and 9 for night. So they're poor searches for an exhibit's label.
 
-If `--page` is repeated, the last one counts. It can't be used with `--all`.
+## What else it does
+
+`moths traits` lists the traits that you can ask for, and the holes that each one notches.
+`moths card 57859` draws that card, and the notches of each of its traits.
+
+A search shows the first five cards of each pile. Add `--page 2` for the next five, or `--all` for every
+card. If `--page` is repeated, the last one counts. It can't be used with `--all`. Add `--time` to see
+how long the search took.
 
 `moths` exits with 0 even if nothing falls, 2 for a wrong command line, and 3 if it can't write its
 output. If its reader stops early, as `head` does, it ends quietly with 141.
@@ -103,8 +134,9 @@ checks that they print the same.
 ## What's proved
 
 These hold for any observations, with or without `--not`, and for any page or `--all`.
-`report.plain_search` says what a search has to print, going by a plain check of every species, and
-`report.search` is proved to produce just those bytes, unless writing them fails.
+src/plain.stet says what a search has to find, going by a plain check of every species, and
+src/plain_report.stet says what it has to print. `report.write` is proved to produce just those bytes,
+unless writing them fails.
 
 - **The piles.** Without `--not`, the true matches are exactly the species that have a trait of every
   observation, so none is missed. The false drops are exactly the other species whose cards fall. A
@@ -137,36 +169,34 @@ These hold for any observations, with or without `--not`, and for any page or `-
 - **No crashes.** No command line makes the program panic, as an index out of range or an overflow
   would. Shaking the deck and finding a page's cards always come to an end.
 
-### Where the proofs stop
-
-- Apart from "No crashes", they start once the command line has been read. That its words, options and
-  numbers are read as you typed them is only tested.
-- They end at the bytes that are handed over to be printed, as `send` in src/spool.stet records them.
-  That those bytes reach standard output, and that nothing else does, is only tested.
-- They take as given which holes each trait notches, which traits a species is dealt, and its name.
-- Some of a search's text is only tested: the drawing, the line that says how many needles went in and
-  how many cards fell out, the warnings, and the notes on pages, such as "(showing 1 to 5)". The code
-  that writes them is proved to be given the right traits and counts. The check behind the warning
-  "No moth has more than one" is proved never to find a clash when a moth could match.
-- The proof that nothing panics leaves out running out of memory, and assumes that the runtime's own
-  input and output don't panic. It doesn't cover making the tables, where a panic stops the build.
-
 No rule rests on a check at run time. The program still tests some indexes and ranges as it runs, but
-those tests are proved to pass.
+those tests are proved to pass. The proof that nothing panics leaves out running out of memory, and
+assumes that the runtime's own input and output don't panic. It doesn't cover making the tables, where
+a panic stops the build.
 
 ## What's only tested
 
 test/million.py compares what the built program prints with a plain check of all million species,
-pages, steps, `--not` and explanations included. It and the other tests also cover:
+pages, steps, `--not` and explanations included. It and the other tests cover what the proofs leave out.
 
-- Reading the command line, the help, what each refusal says, and the other exit codes.
-- That a second `--not` is refused, and that the observations' mistakes come before its word's.
-- That an observation after `--not` is refused, and so never searched for.
-- What `card` and `traits` print, and that it agrees with what a search lists.
-- The rest of a search's text, as described above.
-- That each species has its own name.
-- That the same question gets the same answer, in later builds too. test/million.py has a digest of
-  every trait's holes and every species' name and traits.
-- That a search takes milliseconds.
-- That the loop which pushes the needles reads only their holes. No other part of a search reads the
-  deck's holes, but no test or proof would notice if one began to.
+- **Reading the command line.** Apart from "No crashes", the proofs start once it has been read. Tests
+  check that its words, options and numbers are read as you typed them, and that a second `--not` or
+  an observation after `--not` is refused.
+- **Help and messages.** Tests check the help, what each refusal says, which mistake is reported first,
+  and the other exit codes.
+- **The rest of a search's text.** Tests check the drawing, the line that says how many needles went in
+  and how many cards fell out, the warnings, and the notes on pages, such as "(showing 1 to 5)". The
+  proofs show only that their code is given the right traits and counts, and that the check behind "No
+  moth has more than one" never finds a clash when a moth could match.
+- **The other commands.** Tests check what `card` and `traits` print, and that it agrees with what a
+  search lists.
+- **Printing.** The proofs end at the bytes that are handed over to be printed, as `send` in
+  src/spool.stet records them. Tests check that those reach standard output, and that nothing else does.
+- **The deck.** The proofs take as given which holes each trait notches, which traits a species is
+  dealt, and its name. Tests check that each species has its own name, and that the same question gets
+  the same answer. test/million.py has a digest of the whole deck, so that no later build changes it.
+- **Speed.** Tests check that a search takes milliseconds, and that the loop which pushes the needles
+  reads only their holes. No other part of a search reads the deck's holes, but no test or proof would
+  notice if one began to.
+
+To check all of this, run `stet prove --thorough` and then `stet test --thorough --scripts`.

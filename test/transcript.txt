@@ -1083,3 +1083,39 @@ FALSE DROPS: 35,045 (showing 6 to 10)
     hole 35 was cut by summer
 
 Page 2 of 7009. For more, use --page 3 or --all.
+$ moths find eyed green large feathery spring night birch
+hole        1       9       17      25      33      41      49      57
+eyed        ......................................|....|...|......|.........
+green       |...|.....|.....................|...............................
+large       .............|.............................|.|..........|.......
+feathery    ..|...........................|..........|.....................|
+spring      .......................|.......................|............||..
+night       ........|......................|......|..............|..........
+birch       .................|...|......................|...........|.......
+needles     |.|.|...|.|..|...|...|.|......|||.....|..|.|||.|.....||.|...||.|
+
+24 needles went through 1,000,000 cards, and 3 fell out.
+
+TRUE MATCHES: 2
+
+#690535 Heterophila planicornis
+  eyed green large feathery spring night farmland birch
+
+#845588 Dasyneura laxicomis
+  eyed green large feathery spring night moor birch
+
+FALSE DROPS: 1
+
+#57859 Platyptera gracilipuncta
+  checkered green large feathery spring night riverbank birch
+  eyed: NO, it has checkered instead, but
+    hole 39 was cut by night
+    hole 44 was cut by checkered and large
+    hole 48 was cut by spring
+    hole 55 was cut by riverbank
+  green: yes, which cut holes 1 5 11 33
+  large: yes, which cut holes 14 44 46 57
+  feathery: yes, which cut holes 3 31 42 64
+  spring: yes, which cut holes 24 48 61 62
+  night: yes, which cut holes 9 32 39 54
+  birch: yes, which cut holes 18 22 45 57
